@@ -1,0 +1,101 @@
+// A giant as the reader of Hare's letters.
+import ./knowledge { Almanac, Knowledge }
+import ./plan { Plan }
+import ./sentence { Heading, Sentence }
+import ./world { Day, Fact, Giant, Term, Topic }
+
+// At this temper a giant is cross enough to pull, and at its negative the giant is fond of Hare.
+pub const full_temper = 3
+
+pub type Temper = Int where -full_temper <= it <= full_temper
+
+// How a giant starts the week.
+pub data Character { temper: Temper, refuses: List<Term> }
+
+pub type Answer = agreed | cannot_come | out_of_range
+
+pub data Verdict { term: Term, answer: Answer }
+
+// What a giant made of one sentence. `doubt` is what it said that the giant knows to be false.
+pub data Reaction { doubt: Fact?, verdicts: List<Verdict>, sting: Int }
+
+pub type Reader {
+  pub readonly giant: Giant,
+  pub readonly last_day: Day,
+  pub readonly knows: Knowledge,
+  pub readonly doubts: List<Fact>,
+  pub readonly temper: Temper,
+  pub readonly plan: Plan,
+}
+  // Behind each step of suspicion is a statement whose opposite the giant knows.
+  claim every doubt in @doubts { @knows.answer(doubt.topic) == some(not doubt.is_so) }
+
+pub fn Reader.new(giant: Giant, character: Character, almanac: Almanac) -> Reader {
+  claim result.giant == giant and result.suspicion() == 0
+
+  var knows = Knowledge.common(almanac)
+  for term in character.refuses {
+    knows.learn(Fact { topic: :can_come(giant.animal, term), is_so: false })
+  }
+
+  Reader {
+    giant,
+    last_day: almanac.last_day,
+    knows,
+    doubts: [],
+    temper: character.temper,
+    plan: Plan {},
+  }
+}
+
+pub fn Reader.suspicion(self) -> Int { @doubts.size }
+
+pub fn Reader.is_cross(self) -> Bool { @temper == full_temper }
+
+pub fn Reader.is_fond(self) -> Bool { @temper == -full_temper }
+
+// Reads one sentence of a letter from Hare. A giant frowns at the part that can't be true, and
+// still takes in the rest.
+pub fn Reader.read(edit self, sentence: Sentence, date: Day) -> Reaction {
+  spec stated = sentence.facts(Heading { from: :hare, to: old @giant.animal, date })
+  spec has_conflict = any fact in stated { (old @knows).answer(fact.topic) == some(not fact.is_so) }
+  claim @suspicion() == old @suspicion() + (if has_conflict { 1 } else { 0 })
+  claim (result.doubt is not none) == has_conflict
+  claim if result.doubt is some(doubt) { stated.has(doubt) and @doubts == old @doubts + [doubt] }
+  claim if result.doubt is none { @doubts == old @doubts }
+
+  // No letter can talk a giant out of what it knows.
+  claim every topic: Topic {
+    if (old @knows).answer(topic) is some(known) { @knows.answer(topic) == some(known) }
+  }
+
+  claim @giant == old @giant
+
+  heading = Heading { from: :hare, to: @giant.animal, date }
+  facts = sentence.facts(heading)
+  doubt = facts.first_where(fact => @knows.conflicts_with(fact))
+  if doubt is some(fact) { @doubts.push(fact) }
+  for fact in facts { @knows.learn(fact) }
+
+  verdicts = sentence.proposals(heading).map(term => Verdict { term, answer: @answer(term, date) })
+  for verdict in verdicts {
+    if verdict.answer == :agreed { @plan.agree(verdict.term) }
+  }
+
+  sting = sentence.sting(heading)
+  @temper = (@temper + sting).clamp(-full_temper, full_temper)
+  Reaction { doubt, verdicts, sting }
+}
+
+// Letters are read at nightfall, so the day of the letter itself is already too late.
+fn Reader.answer(self, term: Term, date: Day) -> Answer {
+  if term is :day(day) and not (date < day <= @last_day) { return :out_of_range }
+  if @knows.answer(:can_come(@giant.animal, term)) == some(false) { :cannot_come } else { :agreed }
+}
+
+// Forgets a day that has come without the rest of the plan being settled.
+pub fn Reader.wake(edit self, today: Day) {
+  claim identical(self, Reader { ..old self, plan: @plan })
+
+  if @plan.day == today { @plan.day = none }
+}
