@@ -78,8 +78,8 @@ fn agreement(giant: Giant, offer: Offer) -> Sentence {
     (:elephant, :rope(:at(place))) => "The rope at {place.title} will serve."
     (:hippo, :day(when)) => "Right, see you {wording.of_when(when)}."
     (:hippo, :hour(hour)) => "Fine, {hour.name} it is."
-    (:hippo, :rope(:home_of(:i))) => "I'll be waiting right here."
-    (:hippo, :rope(:home_of(_))) => "I'll come round to your place."
+    (:hippo, :rope(:home_of(:i))) => "I’ll be waiting right here."
+    (:hippo, :rope(:home_of(_))) => "I’ll come round to your place."
     (:hippo, :rope(:at(place))) => "See you at {place.title}, then."
   }
 

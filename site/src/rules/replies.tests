@@ -20,7 +20,7 @@ test "homes are here and your place" {
   expect texts(:elephant, [agreeing(:rope(:baobab))], Plan { rope: :baobab })
     == ["I shall await you here."]
   expect texts(:hippo, [agreeing(:rope(:anthill))], Plan { rope: :anthill })
-    == ["I'll come round to your place."]
+    == ["I’ll come round to your place."]
   expect texts(:hippo, [agreeing(:rope(:baobab))], Plan { rope: :baobab })
     == ["See you at the baobab, then."]
 }

@@ -1,0 +1,94 @@
+// A sentence's meaning is written by hand beside its text, so these check that the two agree.
+import ../rules/game { Game }
+import ../rules/pointers { Pointer }
+import ../rules/sentence { Heading, Offer, Sentence, Statement, When }
+import ../rules/world { Giant, Hour, Place, day_name }
+
+data Line { telling: Telling, author: Giant, night: Int, sentence: Sentence }
+
+fn all_lines() -> List<Line> {
+  var lines = List<Line>()
+  for telling in Telling.all {
+    for author in Giant.all {
+      for night in world.sunday..=world.saturday {
+        for sentence in telling.tale().news(author, night) {
+          lines.push(Line { telling, author, night, sentence })
+        }
+      }
+    }
+  }
+
+  lines
+}
+
+// The day, hour or rope that a statement is about.
+fn offer_in(statement: Statement) -> Offer? {
+  match statement {
+    :proposes(offer) => offer
+    :affirms(subject) | :denies(subject) => match subject {
+      :rain(when) | :market(when) => Offer.day(when)
+      :can_come(_, offer) => offer
+      :has(_, _) => none
+    }
+    else => none
+  }
+}
+
+// The days, hours and ropes that are mentioned in a text.
+fn offers_in(text: Str) -> List<Offer> {
+  lower = text.lower_ascii()
+  var offers = List<Offer>()
+  for piece in pointers.pieces(text) {
+    if piece.pointer is some(:when(when)) { offers.push(:day(when)) }
+    if piece.pointer is some(:spot(spot)) { offers.push(:rope(spot)) }
+  }
+
+  for day in world.sunday..=world.saturday {
+    if text.contains(day_name(day)) { offers.push(:day(:on(day))) }
+  }
+
+  for hour in Hour.all {
+    if lower.contains(hour.name) { offers.push(:hour(hour)) }
+  }
+
+  for place in Place.all {
+    if lower.contains(place.title) { offers.push(:rope(:at(place))) }
+  }
+
+  offers
+}
+
+test "a sentence means just the days, hours and ropes that it mentions" {
+  for line in all_lines() {
+    text = line.sentence.text
+    meant = line.sentence.says.filter_map(offer_in)
+    expect (text, Set.of(offers_in(text))) == (text, Set.of(meant))
+  }
+}
+
+test "a sentence about I or you has the word" {
+  for line in all_lines() {
+    words = pointers.pieces(line.sentence.text).filter_map(piece => piece.pointer)
+    for statement in line.sentence.says {
+      (:affirms(:has(who, _)) | :denies(:has(who, _)) | :denies(:can_come(who, _))) =
+        statement else continue
+      expect who is :named(_) or words.has(Pointer.who(who))
+    }
+  }
+}
+
+test "the giants never lie, so every conflict is made in transit" {
+  for line in all_lines() {
+    knows = Game(line.telling.tale()).reader(line.author).knows
+    heading = Heading { from: line.author.animal, to: :hare, date: line.night }
+    expect line.sentence.facts(heading).filter(fact => knows.conflicts_with(fact)) == []
+  }
+}
+
+test "there's news for every morning of the week, and for no other" {
+  for telling in Telling.all {
+    tale = telling.tale()
+    mornings = tale.almanac.last_day - world.monday
+    expect tale.elephant.news.size == mornings and tale.hippo.news.size == mornings
+  }
+}
