@@ -1,0 +1,47 @@
+import ../tales/tellings { Telling }
+import ./world { monday, tuesday }
+
+const first_tale = Telling.grandmother.tale()
+
+test "taking a day back brings its letters back, and forgets the next day's" {
+  var week = Week {}
+  for id in [1, 0, 6] { week.snip(first_tale, id) }
+  week.post(first_tale)
+  week.snip(first_tale, 2)
+  expect week.replay(first_tale).hippo.suspicion() == 1
+  week.take_back(first_tale)
+  expect week == Week { draft: [1, 0, 6] } and week.replay(first_tale).is_spotless()
+  week.take_back(first_tale)
+  expect week == Week { draft: [1, 0, 6] } and week.replay(first_tale).today == monday
+}
+
+test "a damaged week loses only what the rules refuse" {
+  game = Week { posted: [[0, 0, 999, 9, 4]], draft: [4, 2] }.replay(first_tale)
+  expect Week.of(game) == Week { posted: [[0, 4]], draft: [2] } and game.today == tuesday
+}
+
+type Move = snip(u8) | put_back(u8) | post | take_back
+
+test "any moves replay to the same week, and leave the giants' letters truthful" (
+  telling: Telling,
+  moves: [Move; 40],
+) {
+  tale = telling.tale()
+  var week = Week {}
+  for move in moves {
+    count = week.replay(tale).mail.clippings.size
+    match move {
+      :snip(pick) => week.snip(tale, Int(pick) % count) catch _ { continue }
+      :put_back(pick) => week.put_back(Int(pick) % count)
+      :post => week.post(tale)
+      :take_back => week.take_back(tale)
+    }
+  }
+
+  game = week.replay(tale)
+  expect Week.of(game).replay(tale).deliveries == game.deliveries
+  for clipping in game.mail.clippings {
+    knows = game.reader(clipping.author).knows
+    expect not clipping.sentence.facts(clipping.heading()).any(fact => knows.conflicts_with(fact))
+  }
+}
