@@ -1,10 +1,12 @@
 // The tales, from the easiest to the hardest.
+import json { Json }
 import ../rules/tale { Tale }
 import ./crocodile
 import ./grandmother
 import ./tortoise
 
 pub type Telling = grandmother | crocodile | tortoise
+pub Telling is Json
 
 pub fn Telling.tale(self) -> Tale {
   match self {

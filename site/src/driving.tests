@@ -1,0 +1,9 @@
+// Helpers for tests that play through the page.
+import test_tabs { BrowserTab, css, open_tab }
+
+pub fn open_telling(name: Str) -> BrowserTab { open_tab("/?telling={name}") }
+
+// Cuts out the one uncut sentence that has each of these phrases.
+pub fn cut(tab: BrowserTab, phrases: [Str]) {
+  for phrase in phrases { tab.click(css(".line:not(.hole)[aria-label*=\"{phrase}\"]")) }
+}

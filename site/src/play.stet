@@ -1,0 +1,37 @@
+// The page's state: which tale is open, and what the player has done in each.
+import json { Json }
+import router
+import storage
+import widgets/toasts
+import ./rules/mailbag { ClippingId }
+import ./rules/week { Week }
+import ./tales/tellings { Telling }
+
+data Progress { weeks: Map<Telling, Week> = Map() }
+Progress is Json
+
+live progress = storage.slot("hare-handles-the-mail", Progress {})
+
+pub live chosen = Telling.from_name(router.query("telling") else "")
+pub live telling = @chosen else Telling.grandmother
+live this_week = @progress.value.weeks.get(@telling) else Week {}
+pub live game = @this_week.replay(@telling.tale())
+
+pub fn snip(id: ClippingId) {
+  open = @telling
+  @progress.change(it => it.weeks.get_or_insert(open, Week {}).snip(open.tale(), id)) catch e {
+    if e == :letter_full {
+      toasts.show("That letter is full. Peel a clipping off to make room.", kind: :warning)
+    }
+  }
+}
+
+pub fn put_back(id: ClippingId) {
+  open = @telling
+  @progress.change(it => it.weeks.get_or_insert(open, Week {}).put_back(id))
+}
+
+pub fn post() {
+  open = @telling
+  @progress.change(it => it.weeks.get_or_insert(open, Week {}).post(open.tale()))
+}
