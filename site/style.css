@@ -46,3 +46,6 @@ h1, h2, h3, h4, p, ul, ol, dl, dd { margin: 0 }
     transition: none !important;
   }
 }
+
+/* The drawings are made of paper too. */
+.cutout { filter: drop-shadow(0 2px 1.2px rgb(40 20 10 / 0.3)) }

@@ -42,3 +42,14 @@ test "a sent clipping is gone for good, and an answer comes in its place" {
   tab.reload()
   expect tab.texts(css(".to-elephant .strip")) == ["See you at the ford, then."]
 }
+
+test "the riverbank shows each giant's mood and rope, and the day's weather" {
+  tab = open_telling("crocodile")
+  expect tab.count(css(".rain")) == 1 and tab.count(css(".flag")) == 0
+  cut(tab, ["come to your place", "swim rings"])
+  tab.click("Post Monday’s letters")
+  expect tab.count(css(".rain")) == 0 and tab.count(css(".flag")) == 1
+  expect tab.count(css("[data-place=wallow] .flag.hippo")) == 1
+  expect tab.attribute(css(".panorama [data-giant=elephant]"), "data-mood") == "doubtful"
+  expect tab.attribute(css(".panorama [data-giant=hippo]"), "data-mood") == "calm"
+}

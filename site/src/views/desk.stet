@@ -1,5 +1,6 @@
 // Hare's desk. Everything to do with Elephant is on the left, and with Hippo on the right.
 import icons { Icon }
+import ../art/panorama { Panorama }
 import ../play
 import ../rules/world { Giant, day_name }
 import ./letters { Letters }
@@ -7,6 +8,7 @@ import ./reply { Reply }
 
 pub view Desk() {
   <main class="desk">
+    <Panorama game={play.game}/>
     <div class="papers">
       for giant in Giant.all key giant {
         <div class="from-{giant.name}"><Letters author={giant}/></div>
