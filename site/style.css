@@ -23,7 +23,23 @@ body, .light {
   color: var(--ink);
 }
 
-h1, h2, h3, h4, p, ul, ol, dl, dd { margin: 0 }
+dialog {
+  background: var(--cream);
+  color: var(--ink);
+}
+
+dialog[open] {
+  display: grid;
+  gap: 1rem;
+}
+
+dialog > * { margin: 0 }
+dialog h2 { font-size: 1.6rem }
+
+:root:has(:modal) { overflow: hidden }
+
+h1, h2, h3 { font-family: var(--font-heading) }
+h1, h2, h3, p, ul, ol, dl, dd { margin: 0 }
 
 /* Each giant has its own paper and its own hand, which stay with a clipping wherever it goes. */
 .by-elephant {

@@ -53,3 +53,46 @@ test "the riverbank shows each giant's mood and rope, and the day's weather" {
   expect tab.attribute(css(".panorama [data-giant=elephant]"), "data-mood") == "doubtful"
   expect tab.attribute(css(".panorama [data-giant=hippo]"), "data-mood") == "calm"
 }
+
+test "each giant's card shows its plan, temper and suspicion" {
+  tab = open_telling("crocodile")
+  cut(tab, ["come here", "Noon is", "dreary", "swim rings", "dropped melon"])
+  tab.click("Post Monday’s letters")
+  expect tab.texts(css(".of-hippo .plan dd")) == ["not agreed", "not agreed", "the anthill"]
+  expect tab.texts(css(".of-hippo .reading")) == ["2 insults to go", "0 of 3"]
+  expect tab.texts(css(".of-elephant .reading")) == ["1 insult to go", "1 of 3"]
+  expect tab.texts(css(".of-hippo .refusals"))
+    == ["Won’t come at noon or to the ford or to the baobab."]
+  cut(tab, ["Dusk would do", "day after tomorrow", "had a wash", "windbag"])
+  tab.click("Post Tuesday’s letters")
+  expect tab.texts(css(".of-hippo .plan dd")) == ["Thursday", "not agreed", "the anthill"]
+  expect tab.texts(css(".of-elephant .plan dd")) == ["not agreed", "dusk", "not agreed"]
+  expect tab.texts(css(".of-elephant .reading")) == ["fit to pull", "1 of 3"]
+}
+
+test "the calendar shows the weather, the markets and today" {
+  tab = open_telling("tortoise")
+  tab.click("Post Monday’s letters")
+  expect tab.texts(css(".calendar b")) == ["Sun", "Mon", "Tue", "Wed", "Thu", "Fri", "Sat"]
+  expect tab.texts(css(".calendar .word")).join(" ") == "wet dry dry market wet dry dry market dry"
+  expect tab.texts(css(".calendar [aria-current=date] b")) == ["Tue"]
+}
+
+test "a giant's knowledge includes what Hare has told it, and not what Hare told the other" {
+  tab = open_telling("crocodile")
+  cut(tab, ["near the ford", "Noon is"])
+  tab.click("Post Monday’s letters")
+  tab.click("What Elephant knows")
+  expect tab.texts(css("[aria-label='About Hare'] li")) == [
+    "Hare has no trunk.", "Hare has big ears.", "Hare is small.", "Hare has fur.",
+    "Hare cannot swim.", "Hare cannot come to the ford.",
+  ]
+  expect tab.texts(css("[aria-label='About the week'] li")) == [
+    "Sunday is a wet day.",
+    "Monday is a wet day.",
+    "Wednesday is market day.",
+    "Friday is market day.",
+  ]
+  tab.click("Close")
+  expect tab.count(css("dialog")) == 0
+}

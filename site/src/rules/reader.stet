@@ -54,6 +54,14 @@ pub fn Reader.is_cross(self) -> Bool { @temper == full_temper }
 
 pub fn Reader.is_fond(self) -> Bool { @temper == -full_temper }
 
+// The days, hours and ropes that the giant won't agree to.
+pub fn Reader.refusals(self) -> List<Term> {
+  @knows.facts().filter_map(fact => {
+    :can_come(animal, term) = fact.topic else return none
+    if animal == @giant.animal and not fact.is_so { some(term) } else { none }
+  })
+}
+
 // Reads one sentence of a letter from Hare. A giant frowns at the part that can't be true, and
 // still takes in the rest.
 pub fn Reader.read(edit self, sentence: Sentence, date: Day) -> Reaction {

@@ -8,9 +8,7 @@
 .papers {
   display: grid;
   flex: 1;
-  grid-template:
-    "about-elephant about-elephant about-hippo about-hippo" auto
-    "from-elephant for-elephant for-hippo from-hippo" 1fr / 1fr 1fr 1fr 1fr;
+  grid-template: "from-elephant for-elephant for-hippo from-hippo" / 1fr 1fr 1fr 1fr;
   gap: 1rem 1.25rem;
   align-items: start;
   width: 100%;
@@ -30,6 +28,8 @@
   position: sticky;
   top: 1rem;
   z-index: 1;
+  display: grid;
+  gap: 0.7rem;
 }
 
 footer {

@@ -3,8 +3,10 @@ import icons { Icon }
 import ../art/panorama { Panorama }
 import ../play
 import ../rules/world { Giant, day_name }
+import ./calendar { Calendar }
 import ./letters { Letters }
 import ./reply { Reply }
+import ./standing { Standing }
 
 pub view Desk() {
   <main class="desk">
@@ -12,10 +14,14 @@ pub view Desk() {
     <div class="papers">
       for giant in Giant.all key giant {
         <div class="from-{giant.name}"><Letters author={giant}/></div>
-        <div class="for-{giant.name}"><Reply to={giant}/></div>
+        <div class="for-{giant.name}">
+          <Standing giant={play.game.reader(giant)} patience={play.game.tale.patience}/>
+          <Reply to={giant}/>
+        </div>
       }
     </div>
     <footer>
+      <Calendar almanac={play.game.tale.almanac} today={play.game.today}/>
       <button class="primary" on.click={play.post()}>
         <Icon name={icons.send}/>
         "Post {day_name(play.game.today)}’s letters"

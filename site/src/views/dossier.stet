@@ -1,0 +1,43 @@
+// Everything that a giant knows, and so everything that a sentence could conflict with.
+import widgets/dialog
+import ../rules/reader { Reader }
+import ../rules/wording
+import ../rules/world { Animal, Fact, Topic }
+
+pub view Dossier(giant: Reader, on.close) {
+  title = "What {giant.giant.title} knows"
+  facts = giant.knows.facts()
+
+  <dialog.Dialog class="dossier" aria-label={title} on.close={on.close()}>
+    <h2>{title}</h2>
+    <p>
+      "Only a sentence that conflicts with one of these raises suspicion. Anything else that Hare says is believed, and remembered."
+    </p>
+    <div class="subjects">
+      for animal in Animal.all key animal {
+        <Facts
+          title="About {animal.title}"
+          facts={facts.filter(fact => is_about(fact.topic, animal))}
+        />
+      }
+    </div>
+    <Facts title="About the week" facts={facts.filter(is_notable_day)}/>
+    <p>"Every other day this week is dry, and there are no other markets."</p>
+    <footer><button autofocus on.click={on.close()}>"Close"</button></footer>
+  </dialog.Dialog>
+}
+
+fn is_about(topic: Topic, animal: Animal) -> Bool {
+  (topic is :has(who, _) | :can_come(who, _)) and who == animal
+}
+
+fn is_notable_day(fact: Fact) -> Bool { (fact.topic is :rain(_) | :market(_)) and fact.is_so }
+
+view Facts(title: Str, facts: List<Fact>) {
+  <div class="facts">
+    <h3>{title}</h3>
+    <ul aria-label={title}>
+      for fact in facts key fact.topic { <li>"{wording.of_fact(fact)}."</li> }
+    </ul>
+  </div>
+}
