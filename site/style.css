@@ -41,6 +41,14 @@ dialog h2 { font-size: 1.6rem }
 h1, h2, h3 { font-family: var(--font-heading) }
 h1, h2, h3, p, ul, ol, dl, dd { margin: 0 }
 
+.on-desk {
+  border-color: transparent;
+  background: rgb(255 255 255 / 0.1);
+  color: var(--cream);
+}
+
+.on-desk:hover { background: rgb(255 255 255 / 0.2) }
+
 /* Each giant has its own paper and its own hand, which stay with a clipping wherever it goes. */
 .by-elephant {
   --paper: #e8eff8;

@@ -1,5 +1,5 @@
 import test_tabs { css, open_tab }
-import ./driving { cut, open_telling }
+import ./driving { cut, open_telling, post }
 
 with test_tabs
 
@@ -35,8 +35,12 @@ test "a fourth clipping is refused, with a reason" {
 test "a sent clipping is gone for good, and an answer comes in its place" {
   tab = open_telling("grandmother")
   cut(tab, ["the ford"])
-  tab.click("Post Monday’s letters")
-  expect tab.is_disabled("Sent: Let us settle this at the ford.")
+  post(tab)
+  expect tab.texts(css(".hole small")) == ["sent on Monday"]
+  tab.click("See how it was read: Let us settle this at the ford.")
+  expect tab.texts(css(".remark")) == ["Agrees to come to the ford."]
+  tab.click("On to Tuesday")
+  expect tab.count(css(".strip")) == 0
   cut(tab, ["See you at the ford, then.", "over with tomorrow"])
   expect tab.texts(css(".to-hippo .shift")) == ["tomorrow Tuesday Wednesday"]
   tab.reload()
@@ -47,7 +51,7 @@ test "the riverbank shows each giant's mood and rope, and the day's weather" {
   tab = open_telling("crocodile")
   expect tab.count(css(".rain")) == 1 and tab.count(css(".flag")) == 0
   cut(tab, ["come to your place", "swim rings"])
-  tab.click("Post Monday’s letters")
+  post(tab)
   expect tab.count(css(".rain")) == 0 and tab.count(css(".flag")) == 1
   expect tab.count(css("[data-place=wallow] .flag.hippo")) == 1
   expect tab.attribute(css(".panorama [data-giant=elephant]"), "data-mood") == "doubtful"
@@ -57,14 +61,14 @@ test "the riverbank shows each giant's mood and rope, and the day's weather" {
 test "each giant's card shows its plan, temper and suspicion" {
   tab = open_telling("crocodile")
   cut(tab, ["come here", "Noon is", "dreary", "swim rings", "dropped melon"])
-  tab.click("Post Monday’s letters")
+  post(tab)
   expect tab.texts(css(".of-hippo .plan dd")) == ["not agreed", "not agreed", "the anthill"]
   expect tab.texts(css(".of-hippo .reading")) == ["2 insults to go", "0 of 3"]
   expect tab.texts(css(".of-elephant .reading")) == ["1 insult to go", "1 of 3"]
   expect tab.texts(css(".of-hippo .refusals"))
     == ["Won’t come at noon or to the ford or to the baobab."]
   cut(tab, ["Dusk would do", "day after tomorrow", "had a wash", "windbag"])
-  tab.click("Post Tuesday’s letters")
+  post(tab)
   expect tab.texts(css(".of-hippo .plan dd")) == ["Thursday", "not agreed", "the anthill"]
   expect tab.texts(css(".of-elephant .plan dd")) == ["not agreed", "dusk", "not agreed"]
   expect tab.texts(css(".of-elephant .reading")) == ["fit to pull", "1 of 3"]
@@ -72,7 +76,7 @@ test "each giant's card shows its plan, temper and suspicion" {
 
 test "the calendar shows the weather, the markets and today" {
   tab = open_telling("tortoise")
-  tab.click("Post Monday’s letters")
+  post(tab)
   expect tab.texts(css(".calendar b")) == ["Sun", "Mon", "Tue", "Wed", "Thu", "Fri", "Sat"]
   expect tab.texts(css(".calendar .word")).join(" ") == "wet dry dry market wet dry dry market dry"
   expect tab.texts(css(".calendar [aria-current=date] b")) == ["Tue"]
@@ -81,7 +85,7 @@ test "the calendar shows the weather, the markets and today" {
 test "a giant's knowledge includes what Hare has told it, and not what Hare told the other" {
   tab = open_telling("crocodile")
   cut(tab, ["near the ford", "Noon is"])
-  tab.click("Post Monday’s letters")
+  post(tab)
   tab.click("What Elephant knows")
   expect tab.texts(css("[aria-label='About Hare'] li")) == [
     "Hare has no trunk.", "Hare has big ears.", "Hare is small.", "Hare has fur.",
@@ -95,4 +99,37 @@ test "a giant's knowledge includes what Hare has told it, and not what Hare told
   ]
   tab.click("Close")
   expect tab.count(css("dialog")) == 0
+}
+
+test "the reading gives each giant's reaction to each sentence" {
+  tab = open_telling("crocodile")
+  cut(tab, ["swim rings", "How about dawn", "near the ford", "come here", "dreary"])
+  tab.double_click("Post Monday’s letters")
+  expect tab.texts(css(".read-by-elephant .remark")) == [
+    "But Hare cannot swim! Suspicion rises.",
+    "Elephant is insulted.",
+    "Won’t come at dawn.",
+    "Elephant shrugs.",
+  ]
+  expect tab.texts(css(".read-by-hippo .remark"))
+    == ["Agrees to come to the anthill.", "Hippo is insulted."]
+  tab.click("On to Tuesday")
+  cut(tab, ["bun"])
+  tab.click("Post Tuesday’s letters")
+  expect tab.texts(css(".night h3")) == ["Elephant gets no letter.", "Hippo reads…"]
+  expect tab.texts(css(".remark")) == ["Hippo is touched, and calms down."]
+  tab.press("escape")
+  expect tab.is_visible("Post Wednesday’s letters")
+}
+
+test "taking back a day undoes its suspicion, and brings back its letters" {
+  tab = open_telling("grandmother")
+  cut(tab, ["my trunk"])
+  post(tab)
+  expect tab.texts(css(".of-hippo .suspicion .reading")) == ["1 of 3"]
+  cut(tab, ["Hang on, you have no trunk."])
+  tab.click("Take back Monday")
+  expect tab.texts(css(".of-hippo .suspicion .reading")) == ["0 of 3"]
+  expect tab.texts(css(".strip")) == ["I could lift you with the tip of my trunk."]
+  expect tab.count(css(".letter")) == 2
 }

@@ -7,3 +7,9 @@ pub fn open_telling(name: Str) -> BrowserTab { open_tab("/?telling={name}") }
 pub fn cut(tab: BrowserTab, phrases: [Str]) {
   for phrase in phrases { tab.click(css(".line:not(.hole)[aria-label*=\"{phrase}\"]")) }
 }
+
+// Posts today's letters, and skips the reading.
+pub fn post(tab: BrowserTab) {
+  tab.click(css(".desk > footer .primary"))
+  tab.click(css(".night .primary"))
+}

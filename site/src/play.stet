@@ -5,17 +5,33 @@ import storage
 import widgets/toasts
 import ./rules/mailbag { ClippingId }
 import ./rules/week { Week }
+import ./rules/world { Day }
 import ./tales/tellings { Telling }
 
 data Progress { weeks: Map<Telling, Week> = Map() }
 Progress is Json
 
-live progress = storage.slot("hare-handles-the-mail", Progress {})
+live progress =
+  storage.slot("hare-handles-the-mail", Progress {}, on.outside_change: stop_reading())
 
 pub live chosen = Telling.from_name(router.query("telling") else "")
 pub live telling = @chosen else Telling.grandmother
 live this_week = @progress.value.weeks.get(@telling) else Week {}
 pub live game = @this_week.replay(@telling.tale())
+
+// The night whose letters the player is watching the giants read.
+pub var reading: Day? = none
+
+pub fn start_reading(night: Day) { @reading = night }
+
+pub fn stop_reading() { @reading = none }
+
+// The browser's Back button can leave a tale in the middle of a reading.
+task leave_reading {
+  restart on @chosen
+
+  stop_reading()
+}
 
 pub fn snip(id: ClippingId) {
   open = @telling
@@ -32,6 +48,12 @@ pub fn put_back(id: ClippingId) {
 }
 
 pub fn post() {
+  start_reading(@game.today)
   open = @telling
   @progress.change(it => it.weeks.get_or_insert(open, Week {}).post(open.tale()))
+}
+
+pub fn take_back() {
+  open = @telling
+  @progress.change(it => it.weeks.get_or_insert(open, Week {}).take_back(open.tale()))
 }

@@ -22,6 +22,12 @@ pub view Desk() {
     </div>
     <footer>
       <Calendar almanac={play.game.tale.almanac} today={play.game.today}/>
+      if play.game.today > world.monday {
+        <button class="on-desk" on.click={play.take_back()}>
+          <Icon name={icons.undo_2}/>
+          "Take back {day_name(play.game.today - 1)}"
+        </button>
+      }
       <button class="primary" on.click={play.post()}>
         <Icon name={icons.send}/>
         "Post {day_name(play.game.today)}’s letters"

@@ -82,7 +82,6 @@ p.hand {
   opacity: 1;
 }
 
-.hole:disabled { cursor: default }
 .hole .words { visibility: hidden }
 
 .hole small {

@@ -36,39 +36,42 @@ fn signature(author: Giant) -> Str {
   if author == :elephant { "Yours weightily, Elephant" } else { "Love and mud, Hippo" }
 }
 
-// A sentence, or the hole where it was. Pressing one of today's holes puts its sentence back.
 view Line(id: ClippingId) {
   clipping = play.game.mail.clippings.get(id) else return
-  text = clipping.sentence.text
-  paste = play.game.mail.paste_of(id)
-  is_sent = paste is some(sent) and sent.date < play.game.today
+  use = use_of(id)
 
   <button
     class="plain line"
-    class.hole={paste is not none}
-    disabled={is_sent}
-    aria-label={
-      if paste is none {
-        "Cut out: {text}"
-      } else if is_sent {
-        "Sent: {text}"
-      } else {
-        "Put back: {text}"
-      }
-    }
-    on.click={if paste is none { play.snip(id) } else { play.put_back(id) }}
+    class.hole={use != :uncut}
+    aria-label="{verb_for(use)}: {clipping.sentence.text}"
+    on.click={press(id)}
   >
-    <span class="hand words"><Words text={text}/></span>
-    if paste is some(used) {
-      <small>
-        if is_sent {
-          "sent on {day_name(used.date)}"
-        } else {
-          "in today’s letter to {used.to.title}"
-        }
-      </small>
-    } else {
-      <Icon name={icons.scissors} class="scissors"/>
+    <span class="hand words"><Words text={clipping.sentence.text}/></span>
+    match use {
+      :uncut => <Icon name={icons.scissors} class="scissors"/>
+      :pasted => <small>"in today’s letter to {clipping.author.other().title}"</small>
+      :sent(date) => <small>"sent on {day_name(date)}"</small>
     }
   </button>
+}
+
+type Use = uncut | pasted | sent(Day)
+
+fn use_of(id: ClippingId) -> Use {
+  paste = play.game.mail.paste_of(id) else return :uncut
+  if paste.date == play.game.today { :pasted } else { :sent(paste.date) }
+}
+
+table verb_for(use: Use) -> Str {
+  :uncut   => "Cut out"
+  :pasted  => "Put back"
+  :sent(_) => "See how it was read"
+}
+
+fn press(id: ClippingId) {
+  match use_of(id) {
+    :uncut => play.snip(id)
+    :pasted => play.put_back(id)
+    :sent(date) => play.start_reading(date)
+  }
 }
