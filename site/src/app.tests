@@ -1,4 +1,4 @@
-import test_tabs { css, open_tab }
+import test_tabs { css, open_tab, wait }
 import ./driving { cut, open_telling, post }
 
 with test_tabs
@@ -132,4 +132,17 @@ test "taking back a day undoes its suspicion, and brings back its letters" {
   expect tab.texts(css(".of-hippo .suspicion .reading")) == ["0 of 3"]
   expect tab.texts(css(".strip")) == ["I could lift you with the tip of my trunk."]
   expect tab.count(css(".letter")) == 2
+}
+
+test "dragging a clipping up changes which rope has the last word" {
+  tab = open_telling("crocodile")
+  tab.resize(1400, 1000)
+  cut(tab, ["come here", "How about dawn", "come to your place"])
+  wait(1s)
+  tab.drag(css(".to-hippo li:nth-child(2) .strip"), css(".to-hippo .printed:not(.signature)"))
+  wait(1s)
+  expect tab.texts(css(".to-hippo .strip"))
+    == ["I am prepared to come to your place.", "Better still, come here."]
+  post(tab)
+  expect tab.texts(css(".of-hippo .agreed dd")) == ["the anthill"]
 }

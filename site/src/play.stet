@@ -47,6 +47,11 @@ pub fn put_back(id: ClippingId) {
   @progress.change(it => it.weeks.get_or_insert(open, Week {}).put_back(id))
 }
 
+pub fn reorder(id: ClippingId, before: ClippingId?) {
+  open = @telling
+  @progress.change(it => it.weeks.get_or_insert(open, Week {}).reorder(id, before))
+}
+
 pub fn post() {
   start_reading(@game.today)
   open = @telling

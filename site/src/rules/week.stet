@@ -49,6 +49,12 @@ pub fn Week.snip(edit self, tale: Tale, id: ClippingId) {
 
 pub fn Week.put_back(edit self, id: ClippingId) { @draft.retain(other => other != id) }
 
+// Moves one of today's clippings to just before another, or else to the end of its letter.
+pub fn Week.reorder(edit self, id: ClippingId, before: ClippingId?) {
+  _ = @draft.remove(@draft.find(id) else return)
+  @draft.insert(@draft.find_where(other => before == other) else @draft.size, id)
+}
+
 pub fn Week.post(edit self, tale: Tale) {
   var game = @replay(tale)
   game.post()

@@ -20,6 +20,15 @@ test "a damaged week loses only what the rules refuse" {
   expect Week.of(game) == Week { posted: [[0, 4]], draft: [2] } and game.today == tuesday
 }
 
+test "a clipping moves before another, or to the end" {
+  var week = Week { draft: [0, 4, 1, 2] }
+  week.reorder(2, 1)
+  expect week.draft == [0, 4, 2, 1]
+  week.reorder(0, none)
+  week.reorder(7, 4)
+  expect week.draft == [4, 2, 1, 0]
+}
+
 type Move = snip(u8) | put_back(u8) | post | take_back
 
 test "any moves replay to the same week, and leave the giants' letters truthful" (

@@ -43,6 +43,14 @@ time { font-weight: 700 }
 
 .room.first { padding-block: 2rem }
 
+.reply :global(.clippings > li) {
+  gap: 0;
+  margin-inline: -0.5rem;
+  padding: 0;
+  border-color: transparent;
+  background: var(--kraft);
+}
+
 .pasted {
   display: grid;
   flex: 1;
@@ -54,8 +62,9 @@ time { font-weight: 700 }
 .glued {
   filter: drop-shadow(0 1px 1px rgb(0 0 0 / 0.4));
   rotate: -0.8deg;
-  animation: fly-in 0.4s cubic-bezier(0.2, 0.8, 0.3, 1);
 }
+
+.flying { animation: fly-in 0.4s cubic-bezier(0.2, 0.8, 0.3, 1) }
 
 .notes {
   display: flex;
