@@ -41,6 +41,10 @@ dialog h2 { font-size: 1.6rem }
 h1, h2, h3 { font-family: var(--font-heading) }
 h1, h2, h3, p, ul, ol, dl, dd { margin: 0 }
 
+dialog button:not(.primary, .danger), article > footer > :is(button, .button):not(.primary) {
+  background: var(--kraft);
+}
+
 .on-desk {
   border-color: transparent;
   background: rgb(255 255 255 / 0.1);

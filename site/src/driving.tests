@@ -13,3 +13,17 @@ pub fn post(tab: BrowserTab) {
   tab.click(css(".desk > footer .primary"))
   tab.click(css(".night .primary"))
 }
+
+// Plays a day for each list of phrases.
+pub fn play_days(tab: BrowserTab, days: [List<Text>]) {
+  for phrases in days {
+    cut(tab, phrases.map(phrase => phrase[..]))
+    post(tab)
+  }
+}
+
+// The first two days of Grandmother's telling, after which Hippo needs only a day.
+pub const almost_won: List<List<Text>> = [
+  ["all ears", "Dawn suits", "foolish", "settle this"],
+  ["See you at the ford", "Thursday", "in my sleep", "at dawn precisely", "weeds"],
+]

@@ -62,3 +62,8 @@ pub fn take_back() {
   open = @telling
   @progress.change(it => it.weeks.get_or_insert(open, Week {}).take_back(open.tale()))
 }
+
+pub fn start_over() {
+  open = @telling
+  @progress.change(it => it.weeks[open] = Week {})
+}

@@ -30,7 +30,7 @@ pub view Backdrop(sky: Sky, sun_x: Int, sun_size: Int = 60) {
     for i in 0..60 {
       <circle
         cx={i * 397 % 1600 - 300}
-        cy={-90 - i * 71 % 260}
+        cy={-90 - i * i * 71 % 263}
         r={1 + i % 2}
         fill="#fdf3cf"
         opacity="0.7"

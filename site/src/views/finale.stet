@@ -1,0 +1,34 @@
+// The screen that replaces the desk when the story is over.
+import icons { Icon }
+import ../art/tableau { Tableau }
+import ../play
+import ../rules/ending { Ending }
+import ../rules/world { day_name }
+import ../tales/epilogue
+
+pub view Finale(ending: Ending) {
+  is_won = ending == :tug_of_war
+
+  <main class="finale">
+    <Tableau game={play.game} ending={ending}/>
+    <article>
+      <h1 tabindex="-1" autofocus>{ending.title}</h1>
+      <p class="reason">{epilogue.reason(play.game, ending)}</p>
+      <p class="story">{epilogue.story(ending)}</p>
+      if is_won and play.game.is_spotless() {
+        <p class="medal">
+          <Icon name={icons.star}/>"Spotless: neither giant had a moment’s doubt."
+        </p>
+      } else if is_won {
+        <p class="dare">"Can you do it without raising any suspicion?"</p>
+      }
+      <footer>
+        <button class.primary={not is_won} on.click={play.take_back()}>
+          <Icon name={icons.undo_2}/>
+          "Take back {day_name(play.game.today - 1)}"
+        </button>
+        <button on.click={play.start_over()}>"Start over"</button>
+      </footer>
+    </article>
+  </main>
+}
