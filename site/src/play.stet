@@ -1,23 +1,19 @@
 // The page's state: which tale is open, and what the player has done in each.
-import json { Json }
 import router
 import storage
 import widgets/toasts
 import ./rules/mailbag { ClippingId }
 import ./rules/week { Week }
 import ./rules/world { Day }
+import ./tales/progress { Progress }
 import ./tales/tellings { Telling }
 
-data Progress { weeks: Map<Telling, Week> = Map() }
-Progress is Json
+live saved = storage.slot("hare-handles-the-mail", Progress {}, on.outside_change: stop_reading())
 
-live progress =
-  storage.slot("hare-handles-the-mail", Progress {}, on.outside_change: stop_reading())
-
+pub live progress = @saved.value
 pub live chosen = Telling.from_name(router.query("telling") else "")
 pub live telling = @chosen else Telling.grandmother
-live this_week = @progress.value.weeks.get(@telling) else Week {}
-pub live game = @this_week.replay(@telling.tale())
+pub live game = @progress.week(@telling).replay(@telling.tale())
 
 // The night whose letters the player is watching the giants read.
 pub var reading: Day? = none
@@ -35,7 +31,7 @@ task leave_reading {
 
 pub fn snip(id: ClippingId) {
   open = @telling
-  @progress.change(it => it.weeks.get_or_insert(open, Week {}).snip(open.tale(), id)) catch e {
+  @saved.change(it => it.weeks.get_or_insert(open, Week {}).snip(open.tale(), id)) catch e {
     if e == :letter_full {
       toasts.show("That letter is full. Peel a clipping off to make room.", kind: :warning)
     }
@@ -44,26 +40,26 @@ pub fn snip(id: ClippingId) {
 
 pub fn put_back(id: ClippingId) {
   open = @telling
-  @progress.change(it => it.weeks.get_or_insert(open, Week {}).put_back(id))
+  @saved.change(it => it.weeks.get_or_insert(open, Week {}).put_back(id))
 }
 
 pub fn reorder(id: ClippingId, before: ClippingId?) {
   open = @telling
-  @progress.change(it => it.weeks.get_or_insert(open, Week {}).reorder(id, before))
+  @saved.change(it => it.weeks.get_or_insert(open, Week {}).reorder(id, before))
 }
 
 pub fn post() {
   start_reading(@game.today)
   open = @telling
-  @progress.change(it => it.weeks.get_or_insert(open, Week {}).post(open.tale()))
+  @saved.change(it => it.post(open))
 }
 
 pub fn take_back() {
   open = @telling
-  @progress.change(it => it.weeks.get_or_insert(open, Week {}).take_back(open.tale()))
+  @saved.change(it => it.weeks.get_or_insert(open, Week {}).take_back(open.tale()))
 }
 
 pub fn start_over() {
   open = @telling
-  @progress.change(it => it.weeks[open] = Week {})
+  @saved.change(it => it.weeks[open] = Week {})
 }

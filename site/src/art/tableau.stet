@@ -1,10 +1,10 @@
-// The large pictures: one for each ending.
+// The large pictures: one for the cover, and one for each ending.
 import ../rules/ending { Ending }
 import ../rules/game { Game }
 import ../rules/world { Giant }
 import ./animals { Figure, Hare }
 import ./face { Mood }
-import ./scenery { Anthill, Backdrop, Heart, Sky, Steam, sky_at }
+import ./scenery { Anthill, Backdrop, Baobab, Heart, Sky, Steam, Wallow, sky_at }
 
 pub view Tableau(game: Game, ending: Ending) {
   sky = sky_at(game.elephant.plan.hour else :noon)
@@ -24,6 +24,35 @@ pub view Tableau(game: Game, ending: Ending) {
       :forgotten => <Forgotten/>
     }
   </Stage>
+}
+
+pub view Frontispiece() {
+  <Stage label="Hare, with scissors, between Elephant and Hippo">
+    <Backdrop sky={:dawn} sun_x={550} sun_size={115}/>
+    <g transform="translate(20 -14) scale(1.2)"><Baobab/></g>
+    <g transform="translate(920 10)"><Wallow/></g>
+    <g transform="translate(170 20) scale(0.95)"><Figure giant={:elephant} mood={:doubtful}/></g>
+    <g transform="translate(930 16) scale(-1 1)"><Figure giant={:hippo} mood={:calm}/></g>
+    <g transform="translate(540 30) scale(1.45)"><Hare has_scissors/></g>
+    <path
+      d="M335-150Q400-215 480-130M620-130Q690-205 755-150"
+      fill="none"
+      stroke="#93603f"
+      stroke-width="2.5"
+      stroke-dasharray="2 9"
+      stroke-linecap="round"
+    />
+    <Airmail x={405} tilt={10} paper="#e8eff8"/>
+    <Airmail x={690} tilt={-10} paper="#fce6e0"/>
+  </Stage>
+}
+
+view Airmail(x: Int, tilt: Int, paper: Literal) {
+  <g class="cutout bob" transform="translate({x} -176) rotate({tilt})">
+    <rect x="-28" y="-18" width="56" height="36" fill={paper}/>
+    <path d="M-28-18L0 4L28-18" fill="none" stroke="#93603f" stroke-width="1.5"/>
+    <circle cy="4" r="5" fill="#c8452b"/>
+  </g>
 }
 
 view Stage(label: Str, children: view()) {

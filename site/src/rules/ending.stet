@@ -1,4 +1,5 @@
 // How the week can end.
+import json { Json }
 import ./reader { Reader }
 import ./world { Day }
 
@@ -10,6 +11,8 @@ pub table Ending | title: Str {
   unmasked       | "Found out"
   forgotten      | "Nobody came"
 }
+
+pub Ending is Json
 
 // Decides each morning whether the story is over.
 pub fn judge(elephant: Reader, hippo: Reader, today: Day, patience: Int) -> Ending? {

@@ -8,6 +8,8 @@ import ./tortoise
 pub type Telling = grandmother | crocodile | tortoise
 pub Telling is Json
 
+pub fn Telling.next(self) -> Telling? { Telling.all.get(Int(self) + 1) }
+
 pub fn Telling.tale(self) -> Tale {
   match self {
     :grandmother => grandmother.telling

@@ -23,11 +23,15 @@ pub view Finale(ending: Ending) {
         <p class="dare">"Can you do it without raising any suspicion?"</p>
       }
       <footer>
+        if is_won and play.telling.next() is some(next) {
+          <a class="button primary" href="?telling={next.name}">"Next: {next.tale().title}"</a>
+        }
         <button class.primary={not is_won} on.click={play.take_back()}>
           <Icon name={icons.undo_2}/>
           "Take back {day_name(play.game.today - 1)}"
         </button>
         <button on.click={play.start_over()}>"Start over"</button>
+        <a class="button" href="?">"All tellings"</a>
       </footer>
     </article>
   </main>

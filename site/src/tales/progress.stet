@@ -1,0 +1,36 @@
+// Everything that's kept between visits.
+import json { Json }
+import ../rules/ending { Ending }
+import ../rules/week { Week }
+import ./tellings { Telling }
+
+pub data Finding { telling: Telling, ending: Ending, is_spotless: Bool }
+pub Finding is Json
+
+pub data Progress { weeks: Map<Telling, Week> = Map(), found: List<Finding> = [] }
+pub Progress is Json
+
+pub fn Progress.week(self, telling: Telling) -> Week { @weeks.get(telling) else Week {} }
+
+// An ending stays found, even if its day is taken back.
+pub fn Progress.post(edit self, telling: Telling) {
+  edit week = @weeks.get_or_insert(telling, Week {})
+  week.post(telling.tale())
+  game = week.replay(telling.tale())
+  ending = game.ending() else return
+  finding = Finding { telling, ending, is_spotless: game.is_spotless() }
+  if not @found.has(finding) { @found.push(finding) }
+}
+
+pub fn Progress.has_found(self, ending: Ending) -> Bool {
+  @found.any(finding => finding.ending == ending)
+}
+
+pub type Result = unplayed | begun | won | spotless
+
+pub fn Progress.best(self, telling: Telling) -> Result {
+  wins = @found.filter(finding => finding.telling == telling and finding.ending == :tug_of_war)
+  if wins.any(win => win.is_spotless) { return :spotless }
+  if not wins.is_empty() { return :won }
+  if @week(telling) == Week {} { :unplayed } else { :begun }
+}

@@ -1,0 +1,89 @@
+// The first screen: what the game is, the three tellings, and the endings found so far.
+import icons { Icon }
+import ../art/tableau { Frontispiece }
+import ../play
+import ../rules/ending { Ending }
+import ../rules/mailbag { Clipping }
+import ../rules/sentence { Heading, Sentence }
+import ../rules/world
+import ../tales/progress { Result }
+import ../tales/tellings { Telling }
+import ./clipping { Shifts, Strip }
+import ./help { Rules }
+
+const sample = Clipping {
+  author: :elephant,
+  written: world.monday,
+  sentence: Sentence { text: "I shall flatten you tomorrow.", says: [] },
+}
+
+pub view Cover() {
+  <main class="cover">
+    <header>
+      <h1>"Hare Handles the Mail"</h1>
+      <Frontispiece/>
+    </header>
+    <div class="pitch">
+      <p>
+        "Hare has challenged two giants to a tug of war, and cannot write a word. So "
+        <strong>"answer each one with sentences snipped from the other’s letters,"</strong>
+        " and bring them both to the same rope at the same hour."
+      </p>
+      <figure>
+        <Strip clipping={sample}/>
+        <figcaption>
+          <Shifts
+            clipping={sample}
+            heading={Heading { from: :hare, to: :hippo, date: world.tuesday }}
+          />
+        </figcaption>
+      </figure>
+    </div>
+    <ol class="tellings">
+      for telling in Telling.all key telling { <Envelope telling={telling}/> }
+    </ol>
+    <Endings/>
+    <section class="how"><h2>"How to play"</h2><Rules/></section>
+  </main>
+}
+
+table stamp(result: Result) -> Str {
+  :unplayed => "Play"
+  :begun    => "Carry on"
+  :won      => "Won"
+  :spotless => "Spotless"
+}
+
+view Envelope(telling: Telling) {
+  tale = telling.tale()
+  best = play.progress.best(telling)
+
+  <li>
+    <a href="?telling={telling.name}">
+      <small>"{Int(telling) + 1}. As {tale.teller} tells it"</small>
+      <h2>{tale.title}</h2>
+      <p>{tale.opening}</p>
+      <span class="stamp {best.name}">
+        if best == :spotless { <Icon name={icons.star}/> }
+        {stamp(best)}
+      </span>
+    </a>
+  </li>
+}
+
+view Endings() {
+  found = Ending.all.count(ending => play.progress.has_found(ending))
+
+  <section class="endings">
+    <h2>"Endings found: {found} of {Ending.all.size}"</h2>
+    <ul>
+      for ending in Ending.all key ending {
+        if play.progress.has_found(ending) {
+          <li class="found">{ending.title}</li>
+        } else {
+          <li aria-label="Not found yet">"?"</li>
+        }
+      }
+    </ul>
+  </section>
+}

@@ -1,0 +1,31 @@
+.wide-sheet {
+  width: 52rem;
+  max-width: calc(100vw - 1.5rem);
+}
+
+h2 { outline: none }
+
+.rules {
+  display: grid;
+  grid-template-columns: repeat(auto-fit, minmax(min(17rem, 100%), 1fr));
+  gap: 1.1rem 1.75rem;
+  padding: 0;
+  font-size: 0.92rem;
+  list-style: none;
+}
+
+.rules li { margin: 0 }
+
+h3 {
+  display: flex;
+  gap: 0.4rem;
+  align-items: center;
+  margin-bottom: 0.2rem;
+  color: var(--alarm);
+  font-size: 1.1rem;
+}
+
+.hints {
+  display: grid;
+  gap: 0.6rem;
+}

@@ -1,0 +1,59 @@
+// The rules of the game, and each tale's hints.
+import icons { Icon }
+import widgets/dialog
+import ../rules/mailbag { clippings_per_letter }
+
+pub view Rules() {
+  <ul class="rules">
+    <li>
+      <h3><Icon name={icons.scissors}/>"Snip and paste"</h3>
+      "Choose a sentence in any letter from one giant, and it goes into today’s letter to the other. A letter holds {clippings_per_letter} clippings, and each can be sent only once."
+    </li>
+    <li>
+      <h3><Icon name={icons.shuffle}/>"Mind the marked words"</h3>
+      "A reader thinks that the letter is from Hare, at the anthill, and written that day. So “I”, “you”, “here” and “tomorrow” all change their meaning."
+    </li>
+    <li>
+      <h3><Icon name={icons.eye}/>"Don’t mention the trunk"</h3>
+      "Each sentence that conflicts with what its reader knows adds one to that giant’s suspicion, though the rest of it still counts. If the gauge fills, you’re found out."
+    </li>
+    <li>
+      <h3><Icon name={icons.flag}/>"Fix a day, an hour and a rope"</h3>
+      "A giant sets out on the agreed day if you’ve named all three, so make sure that the other one comes too. A later proposal replaces an earlier one."
+    </li>
+    <li>
+      <h3><Icon name={icons.flame}/>"Make them cross"</h3>
+      "Both have to be fit to pull when they get there. Insults raise a temper, and kindness lowers it. Be too nice, and they’ll end up friends."
+    </li>
+    <li>
+      <h3><Icon name={icons.mail}/>"Fish for what you need"</h3>
+      "The giants answer every night, and repeat what they’ve agreed to. You can snip those sentences too, and save them for the right day."
+    </li>
+  </ul>
+}
+
+pub view RulesDialog(on.close) {
+  <dialog.Dialog class="wide-sheet" aria-label="How to play" on.close={on.close()}>
+    <h2 tabindex="-1" autofocus>"How to play"</h2>
+    <Rules/>
+    <footer><button on.click={on.close()}>"Close"</button></footer>
+  </dialog.Dialog>
+}
+
+// Each hint gives more away than the last, so they're shown one at a time.
+pub view HintsDialog(hints: List<Text>, on.close) {
+  var shown = 1
+
+  <dialog.Dialog aria-label="Hints" on.close={on.close()}>
+    <h2>"A word in your long ear"</h2>
+    <ol class="hints" aria-live="polite">
+      for i, hint in hints key i {
+        if i < @shown { <li>{hint}</li> }
+      }
+    </ol>
+    <footer>
+      if @shown < hints.size { <button on.click={@shown += 1}>"Another hint"</button> }
+      <button on.click={on.close()}>"Close"</button>
+    </footer>
+  </dialog.Dialog>
+}
