@@ -7,9 +7,11 @@ import ./calendar { Calendar }
 import ./letters { Letters }
 import ./reply { Reply }
 import ./standing { Standing }
+import ./toolbar { Toolbar }
 
 pub view Desk() {
   <main class="desk">
+    <Toolbar/>
     <Panorama game={play.game}/>
     <div class="papers">
       for giant in Giant.all key giant {

@@ -1,0 +1,49 @@
+// The bar above the desk, with the tale's goal and the ways to get help.
+import icons { Icon }
+import widgets/dialog
+import ../play
+import ../rules/world { day_name }
+import ./help { HintsDialog, RulesDialog }
+
+type Sheet = rules | hints
+
+pub view Toolbar() {
+  var open: Sheet? = none
+  tale = play.game.tale
+
+  <header class="toolbar">
+    <a class="button on-desk icon" href="?" aria-label="All tellings">
+      <Icon name={icons.arrow_left}/>
+    </a>
+    <h1>{tale.title}</h1>
+    <p class="goal">
+      "Bring both giants, fit to pull, to the same rope at the same hour, by {day_name(tale.almanac.last_day)}."
+    </p>
+    <button class="on-desk" aria-label="Hints" on.click={@open = :hints}>
+      <Icon name={icons.lightbulb}/><span>"Hints"</span>
+    </button>
+    <button class="on-desk" aria-label="How to play" on.click={@open = :rules}>
+      <Icon name={icons.book_open}/><span>"How to play"</span>
+    </button>
+    <button class="on-desk" aria-label="Start over" on.click={await ask_to_start_over()}>
+      <Icon name={icons.rotate_ccw}/><span>"Start over"</span>
+    </button>
+  </header>
+  if @open == some(:rules) { <RulesDialog on.close={@open = none}/> }
+  if @open == some(:hints) {
+    <HintsDialog hints={tale.hints} on.close={@open = none}/>
+  }
+  <dialog.ConfirmDialog/>
+}
+
+fn ask_to_start_over() {
+  detail = "This week’s letters will be thrown away. You’ll keep the endings that you’ve found."
+  if await dialog.confirm(
+    "Go back to Monday?",
+    detail: detail,
+    accept: "Go back",
+    is_destructive: true,
+  ) {
+    play.start_over()
+  }
+}

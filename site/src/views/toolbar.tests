@@ -1,0 +1,27 @@
+import test_tabs { css }
+import ../driving { open_telling, play_days }
+
+with test_tabs
+
+test "hints come one at a time" {
+  tab = open_telling("crocodile")
+  expect tab.has_text(css(".goal"), "by Friday.")
+  tab.click("Hints")
+  expect tab.count(css(".hints li")) == 1
+  for _ in 0..2 { tab.click("Another hint") }
+  expect tab.count(css(".hints li")) == 3 and not tab.is_visible("Another hint")
+  tab.press("escape")
+  tab.click("How to play")
+  expect tab.is_visible("Don’t mention the trunk")
+}
+
+test "starting over asks first" {
+  tab = open_telling("grandmother")
+  play_days(tab, [["foolish"]])
+  tab.click("Start over")
+  tab.click("Cancel")
+  expect tab.is_visible("Post Tuesday’s letters")
+  tab.click("Start over")
+  tab.click("Go back")
+  expect tab.is_visible("Post Monday’s letters") and tab.count(css(".hole")) == 0
+}
