@@ -32,3 +32,15 @@ li[aria-current="date"] {
   gap: 0.25rem;
   align-items: center;
 }
+
+/* The icons say enough here, and the words are kept for screen readers. */
+@media (width < 68rem) {
+  li { padding-inline: 0.45rem }
+
+  .word {
+    position: absolute;
+    width: 1px;
+    overflow: hidden;
+    clip-path: inset(50%);
+  }
+}

@@ -25,6 +25,10 @@ h1 {
   text-align: center;
 }
 
+@media (width < 40rem) {
+  header { padding-top: 2.6rem }
+}
+
 .pitch {
   display: flex;
   flex-wrap: wrap;

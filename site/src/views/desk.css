@@ -37,10 +37,62 @@ footer {
   bottom: 0;
   z-index: 2;
   display: flex;
-  gap: 0.5rem 1.5rem;
+  flex-wrap: wrap;
+  gap: 0.4rem 1.5rem;
   align-items: center;
   justify-content: center;
   padding: 0.5rem 1.25rem;
   background: var(--desk-dark);
   box-shadow: 0 -4px 14px rgb(0 0 0 / 0.3);
+}
+
+.actions {
+  display: flex;
+  gap: 0.5rem;
+}
+
+.reply-tabs { display: none }
+
+@media (width < 68rem) {
+  .reply-tabs {
+    position: sticky;
+    top: 0;
+    z-index: 2;
+    display: flex;
+    gap: 0;
+    margin: 0;
+    padding: 0;
+    border: 0;
+    border-radius: 0;
+    background: var(--desk-dark);
+  }
+
+  .reply-tabs :global([role="tab"]) {
+    flex: 1;
+    justify-content: center;
+    min-height: 2.6rem;
+    border-radius: 0;
+    color: var(--cream);
+  }
+
+  .reply-tabs :global([aria-selected="true"]) {
+    background: var(--kraft);
+    color: var(--ink);
+  }
+
+  .papers { grid-template: "letters reply" / 1fr 1fr }
+  .from-elephant, .from-hippo { grid-area: letters }
+  .for-elephant, .for-hippo { grid-area: reply; top: 3.4rem }
+  .papers > .aside { display: none }
+}
+
+@media (width < 40rem) {
+  .papers {
+    grid-template: "reply" auto "letters" 1fr / 1fr;
+    padding-inline: 0.75rem;
+  }
+
+  .for-elephant, .for-hippo { position: static }
+  .which-day { display: none }
+  footer { padding-inline: 0.4rem }
 }

@@ -1,7 +1,10 @@
-// Hare's desk. Everything to do with Elephant is on the left, and with Hippo on the right.
+// Hare's desk. Everything to do with Elephant is on the left, and with Hippo on the right. A narrow
+// window has room for only one reply, and the letters that it's cut from, so there it has tabs.
 import icons { Icon }
+import widgets/tabs
 import ../art/panorama { Panorama }
 import ../play
+import ../rules/mailbag { clippings_per_letter }
 import ../rules/world { Giant, day_name }
 import ./calendar { Calendar }
 import ./letters { Letters }
@@ -10,30 +13,58 @@ import ./standing { Standing }
 import ./toolbar { Toolbar }
 
 pub view Desk() {
+  var writing_to = Giant.hippo
+
   <main class="desk">
     <Toolbar/>
     <Panorama game={play.game}/>
-    <div class="papers">
+    <tabs.Tabs
+      id="replies"
+      class="reply-tabs"
+      aria-label="Today’s letters"
+      items={Giant.all}
+      selected={@writing_to}
+      on.select={@writing_to = value}
+    >
+      view label(giant) {
+        "To {giant.title} ({play.game.mail.letter_to(giant, play.game.today).size} of {clippings_per_letter})"
+      }
+    </tabs.Tabs>
+    <tabs.Panel id="replies" class="papers">
       for giant in Giant.all key giant {
-        <div class="from-{giant.name}"><Letters author={giant}/></div>
-        <div class="for-{giant.name}">
+        <div class="from-{giant.name}" class.aside={giant == @writing_to}>
+          <Letters author={giant}/>
+        </div>
+        <div class="for-{giant.name}" class.aside={giant != @writing_to}>
           <Standing giant={play.game.reader(giant)} patience={play.game.tale.patience}/>
           <Reply to={giant}/>
         </div>
       }
-    </div>
-    <footer>
-      <Calendar almanac={play.game.tale.almanac} today={play.game.today}/>
-      if play.game.today > world.monday {
-        <button class="on-desk" on.click={play.take_back()}>
+    </tabs.Panel>
+    <PostBar/>
+  </main>
+}
+
+view PostBar() {
+  today = play.game.today
+
+  <footer>
+    <Calendar almanac={play.game.tale.almanac} today={today}/>
+    <div class="actions">
+      if today > world.monday {
+        <button
+          class="on-desk"
+          aria-label="Take back {day_name(today - 1)}"
+          on.click={play.take_back()}
+        >
           <Icon name={icons.undo_2}/>
-          "Take back {day_name(play.game.today - 1)}"
+          <span>"Take back" <span class="which-day">" {day_name(today - 1)}"</span></span>
         </button>
       }
       <button class="primary" on.click={play.post()}>
         <Icon name={icons.send}/>
-        "Post {day_name(play.game.today)}’s letters"
+        "Post {day_name(today)}’s letters"
       </button>
-    </footer>
-  </main>
+    </div>
+  </footer>
 }

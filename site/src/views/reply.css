@@ -41,7 +41,9 @@ time { font-weight: 700 }
   text-align: center;
 }
 
-.room.first { padding-block: 2rem }
+@media (width >= 40rem) {
+  .room.first { padding-block: 2rem }
+}
 
 .reply :global(.clippings > li) {
   gap: 0;

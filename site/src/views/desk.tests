@@ -1,0 +1,28 @@
+import test_tabs { css, open_tab, wait }
+import ../driving { almost_won, cut, open_telling, play_days }
+
+with test_tabs
+
+test "a phone shows one reply at a time, with the letters that it's cut from" {
+  tab = open_telling("grandmother")
+  tab.resize(360, 740)
+  expect tab.is_visible("Cut out: Let us settle this at the ford.")
+  expect not tab.is_visible("Cut out: Dawn suits me, before the flies are up.")
+  cut(tab, ["settle this", "foolish"])
+  tab.click("To Elephant (0 of 3)")
+  cut(tab, ["Dawn suits"])
+  expect tab.texts(css("[role=tab]")) == ["To Elephant (1 of 3)", "To Hippo (2 of 3)"]
+}
+
+test "no screen is wider than the window" {
+  set_time_limit(2m)
+  tab = open_telling("grandmother")
+  play_days(tab, almost_won + [["over with tomorrow"]])
+  for address in ["/", "/?telling=grandmother", "/?telling=tortoise"] {
+    tab.visit(address)
+    for width in [340, 700, 1100] {
+      tab.resize(width, 740)
+      expect not tab.overflows_horizontally(css("html"))
+    }
+  }
+}
