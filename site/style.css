@@ -53,6 +53,10 @@ dialog button:not(.primary, .danger), article > footer > :is(button, .button):no
 
 .on-desk:hover { background: rgb(255 255 255 / 0.2) }
 
+/* This keeps a toast, and a control that takes the focus, clear of the bar with the Post button. */
+.toasts { --toasts-inset: auto 1rem 6.5rem auto }
+:root { scroll-padding-block: 3rem 6.5rem }
+
 /* Each giant has its own paper and its own hand, which stay with a clipping wherever it goes. */
 .by-elephant {
   --paper: #e8eff8;

@@ -6,14 +6,21 @@ import ./views/finale { Finale }
 import ./views/reading { Reading }
 
 view Page() {
-  <div class="light">
+  // Each day's new letters are at the top of the page.
+  task show_top {
+    restart on play.chosen, play.game.today
+
+    Window.scroll_to("top")
+  }
+
+  <div id="top" class="light">
     if play.chosen is none {
       <Cover/>
     } else if play.game.ending() is some(ending) and play.reading is none {
       // The ending waits until the last letters have been read.
       <Finale ending={ending}/>
     } else {
-      <Desk/>
+      <Desk key={play.telling}/>
     }
     if play.reading is some(night) {
       <Reading game={play.game} night={night} on.close={play.stop_reading()}/>

@@ -65,6 +65,7 @@ footer {
     border: 0;
     border-radius: 0;
     background: var(--desk-dark);
+    box-shadow: none;
   }
 
   .reply-tabs :global([role="tab"]) {

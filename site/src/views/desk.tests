@@ -26,3 +26,14 @@ test "no screen is wider than the window" {
     }
   }
 }
+
+test "a new day starts at the top of the page" {
+  tab = open_telling("grandmother")
+  tab.resize(1300, 600)
+  play_days(tab, almost_won[..1])
+  cut(tab, ["mother"])
+  expect tab.bounding_box(css(".toolbar")).y < 0
+  play_days(tab, [[]])
+  wait(1s)
+  expect tab.bounding_box(css(".toolbar")).y == 0
+}

@@ -19,7 +19,7 @@ pub view Rules() {
     </li>
     <li>
       <h3><Icon name={icons.flag}/>"Fix a day, an hour and a rope"</h3>
-      "A giant sets out on the agreed day if you’ve named all three, so make sure that the other one comes too. A later proposal replaces an earlier one."
+      "A giant sets out on the agreed day if you’ve named all three, and otherwise forgets that day. A later proposal replaces an earlier one."
     </li>
     <li>
       <h3><Icon name={icons.flame}/>"Make them cross"</h3>

@@ -38,6 +38,10 @@ header {
   background: var(--gold);
 }
 
+@media (width < 40rem) {
+  .face { width: 3.8rem }
+}
+
 h3 { font-size: 1.2rem }
 
 ol {
