@@ -3,7 +3,7 @@ import ./ending { Ending }
 import ./mailbag { ClippingId, Mailbag, Paste }
 import ./reader { Reaction, Reader }
 import ./replies
-import ./sentence { Sentence }
+import ./sentence { Heading, Sentence }
 import ./tale { Tale }
 import ./world { Day, Giant }
 
@@ -30,14 +30,16 @@ pub type Game {
   claim @hippo.suspicion() == @deliveries.count(delivery => is_doubted_by(:hippo, delivery))
   // Each of those, read as coming from Hare on the day that it was sent, states the opposite of
   // something that its reader knows.
-  claim every delivery in @deliveries {
-    if delivery.reaction.doubt is some(doubt) {
-      delivery.sentence.facts(delivery.paste.heading()).has(doubt)
-        and (if delivery.paste.to == :elephant { @elephant } else { @hippo }).knows.answer(
-          doubt.topic
-        ) == some(not doubt.is_so)
-    }
-  }
+  claim every delivery in @deliveries { is_fairly_read(@elephant, delivery) }
+  claim every delivery in @deliveries { is_fairly_read(@hippo, delivery) }
+
+spec fn is_fairly_read(by: Reader, delivery: Delivery) -> Bool {
+  if delivery.paste.to != by.giant { return true }
+  doubt = delivery.reaction.doubt else return true
+  heading = Heading { from: :hare, to: by.giant.animal, date: delivery.paste.date }
+  delivery.sentence.facts(heading).has(doubt)
+    and by.knows.answer(doubt.topic) == some(not doubt.is_so)
+}
 
 spec fn is_doubted_by(giant: Giant, delivery: Delivery) -> Bool {
   delivery.paste.to == giant and delivery.reaction.doubt is not none
@@ -67,6 +69,10 @@ pub fn Game.delivered(self, giant: Giant, date: Day) -> List<Delivery> {
 }
 
 pub fn Game.paste(edit self, id: ClippingId) {
+  claim if succeeds {
+    @mail.pastes.last() is some(last) and last.clipping == id and last.date == @today
+  }
+
   claim @elephant == old @elephant and @hippo == old @hippo
 
   @mail.paste(id, @today)

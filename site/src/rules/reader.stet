@@ -65,7 +65,8 @@ pub fn Reader.refusals(self) -> List<Term> {
 // Reads one sentence of a letter from Hare. A giant frowns at the part that can't be true, and
 // still takes in the rest.
 pub fn Reader.read(edit self, sentence: Sentence, date: Day) -> Reaction {
-  spec stated = sentence.facts(Heading { from: :hare, to: old @giant.animal, date })
+  spec from_hare = Heading { from: :hare, to: old @giant.animal, date }
+  spec stated = sentence.facts(from_hare)
   spec has_conflict = any fact in stated { (old @knows).answer(fact.topic) == some(not fact.is_so) }
   claim @suspicion() == old @suspicion() + (if has_conflict { 1 } else { 0 })
   claim (result.doubt is not none) == has_conflict
@@ -75,6 +76,24 @@ pub fn Reader.read(edit self, sentence: Sentence, date: Day) -> Reaction {
   // No letter can talk a giant out of what it knows.
   claim every topic: Topic {
     if (old @knows).answer(topic) is some(known) { @knows.answer(topic) == some(known) }
+  }
+
+  // It learns only what it's told, and agrees only to what's proposed.
+  claim every topic: Topic {
+    if @knows.answer(topic) != (old @knows).answer(topic) {
+      any fact in stated { fact.topic == topic }
+    }
+  }
+
+  claim every term: Term {
+    if @plan.includes(term) {
+      (old @plan).includes(term) or sentence.proposals(from_hare).has(term)
+    }
+  }
+
+  // Being rude, or being nice, is never suspicious in itself.
+  claim if sentence.says.all(statement => statement is :mocks(_) | :praises(_)) {
+    @suspicion() == old @suspicion()
   }
 
   claim @giant == old @giant

@@ -2,7 +2,7 @@
 //
 // A sentence doesn't record who wrote it or when. It only points, with words such as "I" and
 // "tomorrow", and the heading of the letter that it's in decides what they point at.
-import ./world { Animal, Day, Fact, Feature, Hour, Place, Term }
+import ./world { Animal, Day, Fact, Feature, Hour, Place, Term, Topic }
 
 pub type Who = i | you | named(Animal)
 pub type When = in_days(Int) | on(Day)
@@ -57,6 +57,10 @@ pub fn Heading.place(self, spot: Spot) -> Place {
 }
 
 pub fn Heading.term(self, offer: Offer) -> Term {
+  claim if offer is :day(when) { result == :day(@day(when)) }
+  claim if offer is :hour(hour) { result == :hour(hour) }
+  claim if offer is :rope(spot) { result == :rope(@place(spot)) }
+
   match offer {
     :day(when) => :day(@day(when))
     :hour(hour) => :hour(hour)
@@ -64,7 +68,12 @@ pub fn Heading.term(self, offer: Offer) -> Term {
   }
 }
 
-fn Heading.topic(self, subject: Subject) -> world.Topic {
+fn Heading.topic(self, subject: Subject) -> Topic {
+  claim if subject is :has(who, feature) { result == :has(@who(who), feature) }
+  claim if subject is :rain(when) { result == :rain(@day(when)) }
+  claim if subject is :market(when) { result == :market(@day(when)) }
+  claim if subject is :can_come(who, offer) { result == :can_come(@who(who), @term(offer)) }
+
   match subject {
     :has(who, feature) => :has(@who(who), feature)
     :rain(when) => :rain(@day(when))
@@ -84,10 +93,28 @@ fn Statement.fact(self, heading: Heading) -> Fact? {
 }
 
 pub fn Sentence.facts(self, heading: Heading) -> List<Fact> {
+  claim every statement in @says {
+    if statement is :affirms(subject) {
+      result.has(Fact { topic: heading.topic(subject), is_so: true })
+    }
+  }
+
+  claim every statement in @says {
+    if statement is :denies(subject) {
+      result.has(Fact { topic: heading.topic(subject), is_so: false })
+    }
+  }
+
   @says.filter_map(statement => statement.fact(heading))
 }
 
 pub fn Sentence.proposals(self, heading: Heading) -> List<Term> {
+  claim every term in result {
+    any statement in @says {
+      statement is :proposes(offer) and heading.term(offer) == term
+    }
+  }
+
   @says.filter_map(statement => {
     if statement is :proposes(offer) { some(heading.term(offer)) } else { none }
   })
