@@ -12,7 +12,7 @@ pub const telling = Tale {
   opening: "Both giants are busy, sharp-eyed, and dangerously inclined to like you.",
   hints: [
     "Aim for Saturday at dawn, at the ford. Each giant will need five insults, so save the ones about rain and markets for a day that makes them true again.",
-    "Hippo has to be tricked into writing a date. Offer her one while she still has no rope to go to, and keep her answer until it points at Saturday.",
+    "Hippo won’t write a date that’s safe to send unless she’s tricked into it. Offer her one while she still has no rope to go to, and keep her answer until it points at Saturday.",
     "Send Hippo “tomorrow” on Tuesday and “in three days” on Wednesday, and only then the ford. Her “see you tomorrow” goes to Elephant on Friday.",
   ],
   almanac: Almanac {

@@ -22,7 +22,7 @@ pub view Dossier(giant: Reader, on.close) {
       }
     </div>
     <Facts title="About the week" facts={facts.filter(is_notable_day)}/>
-    <p>"Every other day this week is dry, and there are no other markets."</p>
+    <p>"Apart from that, the week is dry and has no market."</p>
     <footer><button autofocus on.click={on.close()}>"Close"</button></footer>
   </dialog.Dialog>
 }
