@@ -51,6 +51,7 @@ dialog button:not(.primary, .danger), article > footer > :is(button, .button):no
   color: var(--cream);
 }
 
+:is(.on-desk, .desk > footer button, .tellings a):focus-visible { outline-color: var(--gold) }
 .on-desk:hover { background: rgb(255 255 255 / 0.2) }
 
 /* This keeps a toast, and a control that takes the focus, clear of the bar with the Post button. */

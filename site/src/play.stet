@@ -31,7 +31,8 @@ task leave_reading {
 
 pub fn snip(id: ClippingId) {
   open = @telling
-  @saved.change(it => it.weeks.get_or_insert(open, Week {}).snip(open.tale(), id)) catch e {
+  @saved.change(it => it.week_to_change(open).snip(open.tale(), id)) catch e {
+    // The other refusals mean that another tab got there first, which the desk now shows.
     if e == :letter_full {
       toasts.show("That letter is full. Peel a clipping off to make room.", kind: :warning)
     }
@@ -40,12 +41,12 @@ pub fn snip(id: ClippingId) {
 
 pub fn put_back(id: ClippingId) {
   open = @telling
-  @saved.change(it => it.weeks.get_or_insert(open, Week {}).put_back(id))
+  @saved.change(it => it.week_to_change(open).put_back(id))
 }
 
 pub fn reorder(id: ClippingId, before: ClippingId?) {
   open = @telling
-  @saved.change(it => it.weeks.get_or_insert(open, Week {}).reorder(id, before))
+  @saved.change(it => it.week_to_change(open).reorder(id, before))
 }
 
 pub fn post() {
@@ -56,7 +57,7 @@ pub fn post() {
 
 pub fn take_back() {
   open = @telling
-  @saved.change(it => it.weeks.get_or_insert(open, Week {}).take_back(open.tale()))
+  @saved.change(it => it.week_to_change(open).take_back(open.tale()))
 }
 
 pub fn start_over() {

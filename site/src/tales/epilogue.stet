@@ -8,7 +8,7 @@ import ../rules/world { Fact, Giant, day_name }
 
 pub table story(ending: Ending) -> Str {
   :tug_of_war => "They pulled until the ground shook, on either side of a thicket, and neither gained an inch. Hare sat in the middle and did nothing at all. To this day, both giants step aside when a hare comes down the path."
-  :friends    => "But one of them was not quite cross enough, and wandered along the rope to say good day. They got talking. They found that they had been writing each other the most interesting letters. They have been inseparable ever since, and Hare still carries their mail."
+  :friends    => "But somebody was not quite cross enough, and wandered along the rope to say good day. They got talking. They found that they had been writing each other the most interesting letters. They have been inseparable ever since, and Hare still carries their mail."
   :tea        => "Both giants grew so fond of their pen pal that they came calling with cake, and met on the doorstep. Each knew the other’s best lines by heart. They take tea together every week now, and Hare pours."
   :moon       => "With nobody else on the far end, Hare had to take the rope. There was one tug. Look up on a clear night, and you can see where Hare landed."
   :unmasked   => "A toenail went under the corner of a sentence, and up it came. By breakfast the giants had compared letters. And that is why hares have run in zigzags ever since."

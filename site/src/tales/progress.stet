@@ -12,9 +12,13 @@ pub Progress is Json
 
 pub fn Progress.week(self, telling: Telling) -> Week { @weeks.get(telling) else Week {} }
 
+pub fn Progress.week_to_change(edit self, telling: Telling) -> edit Week {
+  @weeks.get_or_insert(telling, Week {})
+}
+
 // An ending stays found, even if its day is taken back.
 pub fn Progress.post(edit self, telling: Telling) {
-  edit week = @weeks.get_or_insert(telling, Week {})
+  edit week = @week_to_change(telling)
   week.post(telling.tale())
   game = week.replay(telling.tale())
   ending = game.ending() else return

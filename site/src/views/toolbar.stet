@@ -41,7 +41,7 @@ fn ask_to_start_over() {
   if await dialog.confirm(
     "Go back to Monday?",
     detail: detail,
-    accept: "Go back",
+    accept: "Throw them away",
     is_destructive: true,
   ) {
     play.start_over()

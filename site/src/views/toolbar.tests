@@ -22,6 +22,6 @@ test "starting over asks first" {
   tab.click("Cancel")
   expect tab.is_visible("Post Tuesday’s letters")
   tab.click("Start over")
-  tab.click("Go back")
+  tab.click("Throw them away")
   expect tab.is_visible("Post Monday’s letters") and tab.count(css(".hole")) == 0
 }
