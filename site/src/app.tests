@@ -89,7 +89,7 @@ test "a giant's knowledge includes what Hare has told it, and not what Hare told
   tab.click("What Elephant knows")
   expect tab.texts(css("[aria-label='About Hare'] li")) == [
     "Hare has no trunk.", "Hare has big ears.", "Hare is small.", "Hare has fur.",
-    "Hare cannot swim.", "Hare cannot come to the ford.",
+    "Hare cannot swim.", "Hare cannot sing.", "Hare cannot come to the ford.",
   ]
   expect tab.texts(css("[aria-label='About the week'] li")) == [
     "Sunday is a wet day.",

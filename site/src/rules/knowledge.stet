@@ -27,10 +27,8 @@ pub fn Knowledge.facts(self) -> List<Fact> { @answers.map((topic, is_so) => Fact
 // before `last_day`.
 pub data Almanac { last_day: Day, rainy_days: List<Day>, market_days: List<Day> }
 
-// Nobody has ever heard Hare try to sing.
-table has_feature(animal: Animal, feature: Feature) -> Bool? {
+table has_feature(animal: Animal, feature: Feature) -> Bool {
   :hare     | :big_ears or :fur                         => true
-  :hare     | :singing                                  => none
   :elephant | :trunk or :big_ears or :bulk or :swimming => true
   :hippo    | :bulk or :swimming or :singing            => true
   _         | _                                         => false
@@ -41,8 +39,7 @@ pub fn Knowledge.common(almanac: Almanac) -> Knowledge {
   var known = Knowledge {}
   for animal in Animal.all {
     for feature in Feature.all {
-      is_so = has_feature(animal, feature) else continue
-      known.learn(Fact { topic: :has(animal, feature), is_so })
+      known.learn(Fact { topic: :has(animal, feature), is_so: has_feature(animal, feature) })
     }
   }
 

@@ -1,4 +1,5 @@
 import ../tales/tellings { Telling }
+import ./playing { send }
 import ./world { monday, tuesday }
 
 const first_tale = Telling.grandmother.tale()
@@ -53,4 +54,13 @@ test "any moves replay to the same week, and leave the giants' letters truthful"
     knows = game.reader(clipping.author).knows
     expect not clipping.sentence.facts(clipping.heading()).any(fact => knows.conflicts_with(fact))
   }
+}
+
+test "Elephant stands by what he wrote about Hare's singing" {
+  var game = Game(Telling.tortoise.tale())
+  game.post()
+  send(edit game, [], ["You cannot sing a note."])
+  send(edit game, ["Hang on, I can sing."], [])
+  expect game.elephant.knows.answer(:has(:hare, :singing)) == some(false)
+  expect game.elephant.suspicion() == 1
 }

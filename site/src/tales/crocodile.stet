@@ -94,7 +94,7 @@ const from_hippo: List<List<Sentence>> = [
     line("You’re easy to talk to, you know.", [kindness]),
   ],
   [
-    line("I’ll be singing while you lose.", [insult, :affirms(:has(:i, :singing))]),
+    line("I’ve had hiccups that scared me more than you do.", [insult]),
     line("I’ll have your fur for a bath mat.", [insult, :affirms(:has(:you, :fur))]),
     line("Elephant has a good heart, deep down.", [:praises(:named(:elephant))]),
   ],
