@@ -1,8 +1,10 @@
 // A sentence's meaning is written by hand beside its text, so these check that the two agree.
 import ../rules/game { Game }
+import ../rules/playing { send }
 import ../rules/pointers { Pointer }
 import ../rules/sentence { Heading, Offer, Sentence, Statement, When }
-import ../rules/world { Giant, Hour, Place, day_name }
+import ../rules/world { Fact, Giant, Hour, Place, day_name }
+import ./english
 
 data Line { telling: Telling, author: Giant, night: Int, sentence: Sentence }
 
@@ -19,6 +21,26 @@ fn all_lines() -> List<Line> {
   }
 
   lines
+}
+
+test "a sentence states and proposes just what its words do" {
+  for line in all_lines() {
+    text = line.sentence.text
+    meant = line.sentence.says.filter(statement => statement is not :mocks(_) | :praises(_))
+    expect (text, english.meaning_of(text)) == (text, Set.of(meant))
+  }
+}
+
+test "whenever Elephant mentions his trunk, passing it on gives Hare away" {
+  boasts =
+    all_lines().filter(line => line.author == :elephant and line.sentence.text.contains("trunk"))
+  expect Telling.all.all(telling => boasts.any(line => line.telling == telling))
+  for line in boasts {
+    var game = Game(line.telling.tale())
+    while game.today <= line.night { game.post() }
+    send(edit game, [], [line.sentence.text])
+    expect game.hippo.doubts == [Fact { topic: :has(:hare, :trunk), is_so: true }]
+  }
 }
 
 // The day, hour or rope that a statement is about.

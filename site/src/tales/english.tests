@@ -1,0 +1,187 @@
+// A second opinion on what a sentence means, worked out from its English alone.
+//
+// The game never reads English, since each meaning is written by hand beside its text. This reader
+// shares no code with wording.stet or pointers.stet, so that one slip can't change both opinions.
+import ../rules/sentence { Offer, Statement, Subject, Who }
+import ../rules/world { Feature }
+
+// A word that could give Hare away, or turn a sentence round, that's in no phrase listed here. Add
+// the phrase, with what a player would take it to mean.
+pub data Unexplained { word: Text, text: Text }
+
+pub fn meaning_of(text: Str) -> Set<Statement> {
+  var scan = Scan(text)
+  says = about_features(edit scan) + about_offers(edit scan)
+  for phrase in harmless { _ = scan.finds(phrase) }
+  for at, word in scan.words {
+    if is_loaded(word) and not scan.is_read[at] { fail Unexplained { word, text } }
+  }
+
+  Set.of(says)
+}
+
+fn is_loaded(word: Str) -> Bool {
+  stems = ["trunk", "ear", "fur", "swim", "swam", "sing", "weigh", "rain", "pour", "market", "day"]
+  stems.any(stem => word.starts_with(stem))
+    or ["enormous", "huge", "big", "small", "little", "tiny", "wet", "dry"].has(word)
+    or ["tonight", "week", "next", "place", "no", "not", "never", "cannot"].has(word)
+    or word.ends_with("n't")
+}
+
+// These have a loaded word, and state nothing by it.
+const harmless: List<Text> = [
+  "tree trunks", "no peeking", "why not", "no sense", "not so bad", "would not give a turnip",
+  "not worth it", "never forget a friend", "couldn't pull a muscle", "don't catch cold",
+]
+
+type Scan { words: List<Text>, is_read: List<Bool> }
+
+fn Scan.new(text: Str) -> Scan {
+  var plain = text.lower_ascii().replace("’", "'").replace("can't", "cannot").replace("'m", " am")
+  for mark in [",", ".", "?", "!"] { plain = plain.replace(mark, "") }
+  words: List<Text> = plain.words().list().map(word => Text(word))
+  Scan { is_read: List.filled(words.size, false), words }
+}
+
+// Marks the phrase as read. One that's wholly inside a phrase already read doesn't count, so
+// "tomorrow" isn't found again in "the day after tomorrow".
+fn Scan.finds(edit self, phrase: Str) -> Bool {
+  wanted = phrase.words().list()
+  for start in 0..=@words.size - wanted.size {
+    end = start + wanted.size
+    if @words[start..end].join(" ") != phrase or not @is_read[start..end].has(false) { continue }
+    @is_read[start..end].fill(true)
+    return true
+  }
+
+  false
+}
+
+fn stating(subject: Subject, is_so: Bool) -> Statement {
+  if is_so { :affirms(subject) } else { :denies(subject) }
+}
+
+table Person | who: Who          | name_word: Str | owns: Str    | have: Str | be: Str {
+  i          | :i                | "i"            | "my"         | "have"    | "am"
+  you        | :you              | "you"          | "your"       | "have"    | "are"
+  hare       | :named(:hare)     | "hare"         | "hare's"     | "has"     | "is"
+  elephant   | :named(:elephant) | "elephant"     | "elephant's" | "has"     | "is"
+  hippo      | :named(:hippo)    | "hippo"        | "hippo's"    | "has"     | "is"
+}
+
+fn plain_descriptions(person: Person) -> List<(Text, Feature, Bool)> {
+  (name, have, be) = (person.name_word, person.have, person.be)
+  [
+    ("{person.owns} trunk", :trunk, true),
+    ("{name} {have} a trunk", :trunk, true),
+    ("{name} {have} no trunk", :trunk, false),
+    ("{name} {have} big ears", :big_ears, true),
+    ("{name} {have} tiny ears", :big_ears, false),
+    ("{name} {be} enormous", :bulk, true),
+    ("{name} {be} small", :bulk, false),
+    ("{person.owns} fur", :fur, true),
+    ("{name} {have} fur", :fur, true),
+    ("{name} {have} no fur", :fur, false),
+    ("{name} can swim", :swimming, true),
+    ("{name} cannot swim", :swimming, false),
+    ("{name} can sing", :singing, true),
+    ("{name} cannot sing", :singing, false),
+  ]
+}
+
+const idioms: List<(Text, Statement)> = [
+  ("you haven't even got a trunk", :denies(:has(:you, :trunk))),
+  ("elephant is just a windbag with a trunk", :affirms(:has(:named(:elephant), :trunk))),
+  ("you're all ears", :affirms(:has(:you, :big_ears))),
+  ("long ears of yours", :affirms(:has(:you, :big_ears))),
+  ("your ears for a tent", :affirms(:has(:you, :big_ears))),
+  ("i weigh more than", :affirms(:has(:i, :bulk))),
+  ("you little", :denies(:has(:you, :bulk))),
+  ("you tiny", :denies(:has(:you, :bulk))),
+  ("fur on you", :affirms(:has(:you, :fur))),
+  ("i could swim", :affirms(:has(:i, :swimming))),
+  ("i swam out of my trunks", :affirms(:has(:i, :swimming))),
+  ("had my swim", :affirms(:has(:i, :swimming))),
+  ("you swim like a stone", :denies(:has(:you, :swimming))),
+  ("hippo sings", :affirms(:has(:named(:hippo), :singing))),
+]
+
+fn about_features(edit scan: Scan) -> List<Statement> {
+  var says = List<Statement>()
+  for (phrase, statement) in idioms {
+    if scan.finds(phrase) { says.push(statement) }
+  }
+
+  for person in Person.all {
+    for (phrase, feature, is_so) in plain_descriptions(person) {
+      if scan.finds(phrase) { says.push(stating(:has(person.who, feature), is_so)) }
+    }
+  }
+
+  says
+}
+
+const offers: List<(Text, Offer)> = [
+  ("yesterday", :day(:in_days(-1))),
+  ("today", :day(:in_days(0))),
+  ("today's", :day(:in_days(0))),
+  ("the day after tomorrow", :day(:in_days(2))),
+  ("tomorrow", :day(:in_days(1))),
+  ("in three days", :day(:in_days(3))),
+  ("in four days", :day(:in_days(4))),
+  ("in five days", :day(:in_days(5))),
+  ("sunday", :day(:on(0))),
+  ("monday", :day(:on(1))),
+  ("tuesday", :day(:on(2))),
+  ("wednesday", :day(:on(3))),
+  ("thursday", :day(:on(4))),
+  ("friday", :day(:on(5))),
+  ("saturday", :day(:on(6))),
+  ("dawn", :hour(:dawn)),
+  ("noon", :hour(:noon)),
+  ("dusk", :hour(:dusk)),
+  ("here", :rope(:home_of(:i))),
+  ("my place", :rope(:home_of(:i))),
+  ("your place", :rope(:home_of(:you))),
+  ("the baobab", :rope(:at(:baobab))),
+  ("the anthill", :rope(:at(:anthill))),
+  ("the ford", :rope(:at(:ford))),
+  ("the wallow", :rope(:at(:wallow))),
+]
+
+fn about_offers(edit scan: Scan) -> List<Statement> {
+  var says = List<Statement>()
+  for (phrase, offer) in offers {
+    if scan.finds(phrase) { says.push(said_of(edit scan, offer)) }
+  }
+
+  says
+}
+
+// To name a day, an hour or a rope is to propose it, unless something else is said of it.
+fn said_of(edit scan: Scan, offer: Offer) -> Statement {
+  if offer is :day(when) {
+    if scan.finds("not market day") { return :denies(:market(when)) }
+    if scan.finds("market day") { return :affirms(:market(when)) }
+    if scan.finds("dry day") or scan.finds("dry") { return :denies(:rain(when)) }
+    for phrase in ["wet day", "wet", "it rained", "it poured"] {
+      if scan.finds(phrase) { return :affirms(:rain(when)) }
+    }
+  }
+
+  for person in Person.all {
+    subject = Subject.can_come(person.who, offer)
+    if scan.finds("{person.name_word} can come") { return :affirms(subject) }
+    if scan.finds("{person.name_word} cannot come") { return :denies(subject) }
+    if scan.finds("{person.name_word} {person.be} not going near") { return :denies(subject) }
+  }
+
+  :proposes(offer)
+}
+
+expect meaning_of("Mind my trunk, the day after tomorrow.")
+  == Set.of([Statement.affirms(:has(:i, :trunk)), :proposes(:day(:in_days(2)))])
+
+expect meaning_of("Is anybody there?").size == 0
+expect meaning_of("What a trunk!") fails Unexplained { word: "trunk", .. }
+expect meaning_of("I won’t be here.") fails Unexplained { word: "won't", .. }
