@@ -11,7 +11,7 @@ pub data Unexplained { word: Text, text: Text }
 
 pub fn meaning_of(text: Str) -> Set<Statement> {
   var scan = Scan(text)
-  says = about_features(edit scan) + about_offers(edit scan)
+  says = about_features(edit scan) + about_offers(edit scan) + tone(edit scan)
   for phrase in harmless { _ = scan.finds(phrase) }
   for at, word in scan.words {
     if is_loaded(word) and not scan.is_read[at] { fail Unexplained { word, text } }
@@ -29,10 +29,7 @@ fn is_loaded(word: Str) -> Bool {
 }
 
 // These have a loaded word, and state nothing by it.
-const harmless: List<Text> = [
-  "tree trunks", "no peeking", "why not", "no sense", "not so bad", "would not give a turnip",
-  "not worth it", "never forget a friend", "couldn't pull a muscle", "don't catch cold",
-]
+const harmless: List<Text> = ["tree trunks", "no peeking", "why not"]
 
 type Scan { words: List<Text>, is_read: List<Bool> }
 
@@ -61,16 +58,16 @@ fn stating(subject: Subject, is_so: Bool) -> Statement {
   if is_so { :affirms(subject) } else { :denies(subject) }
 }
 
-table Person | who: Who          | name_word: Str | owns: Str    | have: Str | be: Str {
-  i          | :i                | "i"            | "my"         | "have"    | "am"
-  you        | :you              | "you"          | "your"       | "have"    | "are"
-  hare       | :named(:hare)     | "hare"         | "hare's"     | "has"     | "is"
-  elephant   | :named(:elephant) | "elephant"     | "elephant's" | "has"     | "is"
-  hippo      | :named(:hippo)    | "hippo"        | "hippo's"    | "has"     | "is"
+table Person | who: Who          | owns: Str    | have: Str | be: Str {
+  i          | :i                | "my"         | "have"    | "am"
+  you        | :you              | "your"       | "have"    | "are"
+  hare       | :named(:hare)     | "hare's"     | "has"     | "is"
+  elephant   | :named(:elephant) | "elephant's" | "has"     | "is"
+  hippo      | :named(:hippo)    | "hippo's"    | "has"     | "is"
 }
 
 fn plain_descriptions(person: Person) -> List<(Text, Feature, Bool)> {
-  (name, have, be) = (person.name_word, person.have, person.be)
+  (name, have, be) = (person.name, person.have, person.be)
   [
     ("{person.owns} trunk", :trunk, true),
     ("{name} {have} a trunk", :trunk, true),
@@ -171,13 +168,53 @@ fn said_of(edit scan: Scan, offer: Offer) -> Statement {
 
   for person in Person.all {
     subject = Subject.can_come(person.who, offer)
-    if scan.finds("{person.name_word} can come") { return :affirms(subject) }
-    if scan.finds("{person.name_word} cannot come") { return :denies(subject) }
-    if scan.finds("{person.name_word} {person.be} not going near") { return :denies(subject) }
+    if scan.finds("{person.name} can come") { return :affirms(subject) }
+    if scan.finds("{person.name} cannot come") { return :denies(subject) }
+    if scan.finds("{person.name} {person.be} not going near") { return :denies(subject) }
   }
 
   :proposes(offer)
 }
+
+const rude_phrases: List<Text> = [
+  "foolish", "could lift you", "must be ornamental", "more fight than you", "manners are worse",
+  "no sense", "too dim", "drag you through the mud", "beat you", "squirt", "brighter than you",
+  "dreary", "think like one", "blocked drain", "would not give a turnip for you", "tsetse fly",
+  "better prospects than yours", "lump like you", "dropped melon", "windbag with a trunk on",
+  "you've had a wash", "pest", "more wit than you", "scared me more than you", "bath mat",
+  "you are a drip", "buy yourself some manners", "cannot sing a note", "barrel with feet",
+  "makes the hyenas laugh", "whenever i blow", "someone who matters", "dry as your conversation",
+  "i blame you", "bored by experts", "than sense", "more fun than you", "use your ears", "coward",
+  "nobody would buy you", "trunk to pull with", "couldn't pull a muscle", "sorry family",
+  "not worth it", "harder than you",
+]
+
+const kind_phrases: List<Text> = [
+  "dear mother", "charming letter", "miss you", "marula jam", "lovely to hear", "got pluck",
+  "not so bad", "saved you half", "enclose a bun", "fine eyes", "faithful correspondent",
+  "sweet old thing", "easy to talk to", "good heart", "my dear", "loveliest smile",
+  "never forget a friend", "sweetheart", "soft spot", "best pen pal", "don't catch cold",
+]
+
+// A remark is aimed at whoever it names, or else at its reader.
+fn tone(edit scan: Scan) -> List<Statement> {
+  named = Person.all.first_where(person => person.who is :named(_) and scan.words.has(person.name))
+  target = (named else Person.you).who
+  var says = List<Statement>()
+  for phrase in rude_phrases {
+    if scan.finds(phrase) { says.push(:mocks(target)) }
+  }
+
+  for phrase in kind_phrases {
+    if scan.finds(phrase) { says.push(:praises(target)) }
+  }
+
+  says
+}
+
+expect meaning_of("Hippo is a coward.") == Set.of([Statement.mocks(:named(:hippo))])
+expect meaning_of("Sleep well, my dear.") == Set.of([Statement.praises(:you)])
+expect meaning_of("You are not foolish.") fails Unexplained { word: "not", .. }
 
 expect meaning_of("Mind my trunk, the day after tomorrow.")
   == Set.of([Statement.affirms(:has(:i, :trunk)), :proposes(:day(:in_days(2)))])

@@ -23,11 +23,17 @@ fn all_lines() -> List<Line> {
   lines
 }
 
-test "a sentence states and proposes just what its words do" {
+test "a sentence means just what its words say, in the same tone" {
   for line in all_lines() {
     text = line.sentence.text
-    meant = line.sentence.says.filter(statement => statement is not :mocks(_) | :praises(_))
-    expect (text, english.meaning_of(text)) == (text, Set.of(meant))
+    expect (text, english.meaning_of(text)) == (text, Set.of(line.sentence.says))
+  }
+}
+
+test "a sentence is one insult or one kindness at most" {
+  for line in all_lines() {
+    remarks = line.sentence.says.count(statement => statement is :mocks(_) | :praises(_))
+    expect remarks <= 1
   }
 }
 
