@@ -29,7 +29,7 @@ fn is_loaded(word: Str) -> Bool {
 }
 
 // These have a loaded word, and state nothing by it.
-const harmless: List<Text> = ["tree trunks", "no peeking", "why not"]
+const harmless: List<Text> = ["tree trunks", "no peeking", "why not", "no good", "not what it was"]
 
 type Scan { words: List<Text>, is_read: List<Bool> }
 
