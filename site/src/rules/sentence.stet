@@ -2,6 +2,7 @@
 //
 // A sentence doesn't record who wrote it or when. It only points, with words such as "I" and
 // "tomorrow", and the heading of the letter that it's in decides what they point at.
+import ./meaning
 import ./world { Animal, Day, Fact, Feature, Hour, Place, Term, Topic }
 
 pub type Who = i | you | named(Animal)
@@ -93,6 +94,9 @@ fn Statement.fact(self, heading: Heading) -> Fact? {
 }
 
 pub fn Sentence.facts(self, heading: Heading) -> List<Fact> {
+  // They're all that the sentence states, and nothing else.
+  claim every fact: Fact { result.has(fact) == meaning.states(self, heading, fact) }
+
   claim every statement in @says {
     if statement is :affirms(subject) {
       result.has(Fact { topic: heading.topic(subject), is_so: true })
@@ -109,6 +113,7 @@ pub fn Sentence.facts(self, heading: Heading) -> List<Fact> {
 }
 
 pub fn Sentence.proposals(self, heading: Heading) -> List<Term> {
+  claim every term: Term { result.has(term) == meaning.proposes(self, heading, term) }
   claim every term in result {
     any statement in @says {
       statement is :proposes(offer) and heading.term(offer) == term
@@ -123,6 +128,8 @@ pub fn Sentence.proposals(self, heading: Heading) -> List<Term> {
 // How much the sentence riles its reader. It's negative for a kind one. Giants don't care what's
 // said about anybody else.
 pub fn Sentence.sting(self, heading: Heading) -> Int {
+  claim result == meaning.rudeness(self, heading)
+
   insults = @says.count(statement => statement is :mocks(who) and heading.who(who) == heading.to)
   praise = @says.count(statement => statement is :praises(who) and heading.who(who) == heading.to)
   insults - praise
