@@ -26,6 +26,7 @@ pub fn Knowledge.facts(self) -> List<Fact> { @answers.map((topic, is_so) => Fact
 // The week's weather and markets, which are the same for everyone. The meeting has to be on or
 // before `last_day`.
 pub data Almanac { last_day: Day, rainy_days: List<Day>, market_days: List<Day> }
+  where last_day <= world.saturday
 
 table has_feature(animal: Animal, feature: Feature) -> Bool {
   :hare     | :big_ears or :fur                         => true

@@ -29,6 +29,10 @@ pub type Reader {
 }
   // Behind each step of suspicion is a statement whose opposite the giant knows.
   claim every doubt in @doubts { @knows.answer(doubt.topic) == some(not doubt.is_so) }
+  // A giant never plans to go when or where it says that it won't.
+  claim every term: Term {
+    if @plan.includes(term) { @knows.answer(:can_come(@giant.animal, term)) == some(true) }
+  }
 
 pub fn Reader.new(giant: Giant, character: Character, almanac: Almanac) -> Reader {
   claim result.giant == giant and result.suspicion() == 0
@@ -36,6 +40,11 @@ pub fn Reader.new(giant: Giant, character: Character, almanac: Almanac) -> Reade
   var knows = Knowledge.common(almanac)
   for term in character.refuses {
     knows.learn(Fact { topic: :can_come(giant.animal, term), is_so: false })
+  }
+
+  // It knows that all the rest would suit it, so Hare can't talk it out of its own word.
+  for term in world.all_terms() {
+    knows.learn(Fact { topic: :can_come(giant.animal, term), is_so: true })
   }
 
   Reader {
@@ -117,7 +126,7 @@ pub fn Reader.read(edit self, sentence: Sentence, date: Day) -> Reaction {
 // Letters are read at nightfall, so the day of the letter itself is already too late.
 fn Reader.answer(self, term: Term, date: Day) -> Answer {
   if term is :day(day) and not (date < day <= @last_day) { return :out_of_range }
-  if @knows.answer(:can_come(@giant.animal, term)) == some(false) { :cannot_come } else { :agreed }
+  if @knows.answer(:can_come(@giant.animal, term)) == some(true) { :agreed } else { :cannot_come }
 }
 
 // Forgets a day that has come without the rest of the plan being settled.

@@ -60,9 +60,7 @@ test "an agreement, as its writer meant it, is the term that was agreed" {
 
 // Every day, hour and rope, with the days from `first_day` on.
 fn terms_from(first_day: Day) -> List<Term> {
-  List.filled_by(saturday + 1 - first_day, i => Term.day(first_day + i))
-    + Hour.all.map(hour => Term.hour(hour))
-    + Place.all.map(place => Term.rope(place))
+  world.all_terms().filter(term => not (term is :day(day) and day < first_day))
 }
 
 fn all_topics() -> List<Topic> {

@@ -64,3 +64,15 @@ test "Elephant stands by what he wrote about Hare's singing" {
   expect game.elephant.knows.answer(:has(:hare, :singing)) == some(false)
   expect game.elephant.suspicion() == 1
 }
+
+test "Elephant stands by a day that he has agreed to, whatever Hare says about it" {
+  var game = Game(Telling.tortoise.tale())
+  send(edit game, [], ["in three days"])
+  send(edit game, ["see you in three days"], [])
+  expect game.elephant.plan.day == world.friday
+  game.post()
+  send(edit game, [], ["I cannot come tomorrow", "Why not tomorrow"])
+  send(edit game, ["Hang on, you cannot come on Friday."], [])
+  expect game.elephant.knows.answer(:can_come(:elephant, :day(world.friday))) == some(true)
+  expect game.elephant.suspicion() == 1
+}

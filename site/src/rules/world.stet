@@ -55,6 +55,13 @@ expect day_name(-1) == "last Saturday" and day_name(8) == "next Monday"
 // One of the three things that have to be settled before a giant will set out.
 pub type Term = day(Day) | hour(Hour) | rope(Place)
 
+// Every day of the week, every hour and every rope.
+pub fn all_terms() -> List<Term> {
+  List.filled_by(saturday + 1, day => Term.day(day))
+    + Hour.all.map(hour => Term.hour(hour))
+    + Place.all.map(place => Term.rope(place))
+}
+
 // A question that has a yes or a no for its answer.
 pub type Topic = has(Animal, Feature) | rain(Day) | market(Day) | can_come(Animal, Term)
 

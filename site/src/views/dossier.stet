@@ -6,7 +6,7 @@ import ../rules/world { Animal, Fact, Topic }
 
 pub view Dossier(giant: Reader, on.close) {
   title = "What {giant.giant.title} knows"
-  facts = giant.knows.facts()
+  facts = giant.knows.facts().filter(fact => not is_free_time(fact, giant.giant.animal))
 
   <dialog.Dialog class="dossier" aria-label={title} on.close={on.close()}>
     <h2>{title}</h2>
@@ -22,13 +22,19 @@ pub view Dossier(giant: Reader, on.close) {
       }
     </div>
     <Facts title="About the week" facts={facts.filter(is_notable_day)}/>
-    <p>"Apart from that, the week is dry and has no market."</p>
+    <p>
+      "Apart from that, the week is dry and has no market, and any day, hour or rope suits {giant.giant.title}."
+    </p>
     <footer><button autofocus on.click={on.close()}>"Close"</button></footer>
   </dialog.Dialog>
 }
 
 fn is_about(topic: Topic, animal: Animal) -> Bool {
   (topic is :has(who, _) | :can_come(who, _)) and who == animal
+}
+
+fn is_free_time(fact: Fact, animal: Animal) -> Bool {
+  fact.topic is :can_come(who, _) and who == animal and fact.is_so
 }
 
 fn is_notable_day(fact: Fact) -> Bool { (fact.topic is :rain(_) | :market(_)) and fact.is_so }

@@ -45,4 +45,5 @@ test "a giant knows what it won't do, and not what the other won't" {
     "Elephant can swim.",
     "Elephant cannot sing.",
   ]
+  expect tab.has_text(css(".dossier"), "and any day, hour or rope suits Hippo.")
 }
