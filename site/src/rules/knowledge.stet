@@ -20,6 +20,18 @@ pub fn Knowledge.learn(edit self, fact: Fact) {
   if not @answers.has(fact.topic) { @answers[fact.topic] = fact.is_so }
 }
 
+pub fn Knowledge.learn_all(edit self, facts: [Fact]) {
+  claim every topic: Topic {
+    if old @answer(topic) is not none or not facts.any(fact => fact.topic == topic) {
+      @answer(topic) == old @answer(topic)
+    } else {
+      @answer(topic) is some(is_so) and facts.has(Fact { topic, is_so })
+    }
+  }
+
+  for fact in facts { @learn(fact) }
+}
+
 // The facts, in the order that they were learned.
 pub fn Knowledge.facts(self) -> List<Fact> { @answers.map((topic, is_so) => Fact { topic, is_so }) }
 
@@ -35,16 +47,46 @@ table has_feature(animal: Animal, feature: Feature) -> Bool {
   _         | _                                         => false
 }
 
-// What everyone by the river knows before a letter has been sent.
-pub fn Knowledge.common(almanac: Almanac) -> Knowledge {
-  var known = Knowledge {}
-  for animal in Animal.all {
-    for feature in Feature.all {
-      known.learn(Fact { topic: :has(animal, feature), is_so: has_feature(animal, feature) })
-    }
+fn descriptions() -> List<Fact> {
+  claim every fact: Fact {
+    result.has(fact)
+      == (fact.topic is :has(animal, feature) and fact.is_so == has_feature(animal, feature))
   }
 
-  for day in world.sunday..=world.saturday {
+  Animal.all.flat_map(animal => Feature.all.map(feature => {
+    Fact { topic: :has(animal, feature), is_so: has_feature(animal, feature) }
+  }))
+}
+
+// How each animal is made, and the weather and markets of this week.
+pub spec fn known_to_all(almanac: Almanac, topic: Topic) -> Bool? {
+  match topic {
+    :has(animal, :trunk) => animal == :elephant
+    :has(animal, :big_ears) => animal != :hippo
+    :has(animal, :bulk) | :has(animal, :swimming) => animal != :hare
+    :has(animal, :fur) => animal == :hare
+    :has(animal, :singing) => animal == :hippo
+    :rain(day) if world.sunday <= day <= world.saturday => almanac.rainy_days.has(day)
+    :market(day) if world.sunday <= day <= world.saturday => almanac.market_days.has(day)
+    else => none
+  }
+}
+
+// What everyone by the river knows before a letter has been sent.
+pub fn Knowledge.common(almanac: Almanac) -> Knowledge {
+  claim every topic: Topic { result.answer(topic) == known_to_all(almanac, topic) }
+
+  var known = Knowledge {}
+  known.learn_all(descriptions())
+  for day in world.sunday..world.saturday + 1 {
+    invariant every topic: Topic {
+      if (topic is :rain(later) | :market(later)) and later >= day {
+        known.answer(topic) is none
+      } else {
+        known.answer(topic) == known_to_all(almanac, topic)
+      }
+    }
+
     known.learn(Fact { topic: :rain(day), is_so: almanac.rainy_days.has(day) })
     known.learn(Fact { topic: :market(day), is_so: almanac.market_days.has(day) })
   }

@@ -34,19 +34,32 @@ pub type Reader {
     if @plan.includes(term) { @knows.answer(:can_come(@giant.animal, term)) == some(true) }
   }
 
+// Besides what everyone knows, a giant knows when and where it can come this week.
+pub spec fn known_at_first(
+  giant: Giant,
+  character: Character,
+  almanac: Almanac,
+  topic: Topic,
+) -> Bool? {
+  :can_come(animal, term) = topic else return knowledge.known_to_all(almanac, topic)
+  if animal != giant.animal { return none }
+  if character.refuses.has(term) { return false }
+  if term is :day(day) and not (world.sunday <= day <= world.saturday) { none } else { true }
+}
+
 pub fn Reader.new(giant: Giant, character: Character, almanac: Almanac) -> Reader {
   claim result.giant == giant and result.suspicion() == 0
+  claim result.temper == character.temper and result.plan == Plan {}
+  claim result.last_day == almanac.last_day
+  claim every topic: Topic {
+    result.knows.answer(topic) == known_at_first(giant, character, almanac, topic)
+  }
 
   var knows = Knowledge.common(almanac)
-  for term in character.refuses {
-    knows.learn(Fact { topic: :can_come(giant.animal, term), is_so: false })
-  }
+  knows.learn_all(diary(giant, character.refuses, is_so: false))
 
   // It knows that all the rest would suit it, so Hare can't talk it out of its own word.
-  for term in world.all_terms() {
-    knows.learn(Fact { topic: :can_come(giant.animal, term), is_so: true })
-  }
-
+  knows.learn_all(diary(giant, world.all_terms(), is_so: true))
   Reader {
     giant,
     last_day: almanac.last_day,
@@ -55,6 +68,10 @@ pub fn Reader.new(giant: Giant, character: Character, almanac: Almanac) -> Reade
     temper: character.temper,
     plan: Plan {},
   }
+}
+
+fn diary(giant: Giant, terms: [Term], is_so: Bool) -> List<Fact> {
+  terms.map(term => Fact { topic: :can_come(giant.animal, term), is_so })
 }
 
 pub fn Reader.suspicion(self) -> Int { @doubts.size }
@@ -111,7 +128,7 @@ pub fn Reader.read(edit self, sentence: Sentence, date: Day) -> Reaction {
   facts = sentence.facts(heading)
   doubt = facts.first_where(fact => @knows.conflicts_with(fact))
   if doubt is some(fact) { @doubts.push(fact) }
-  for fact in facts { @knows.learn(fact) }
+  @knows.learn_all(facts)
 
   verdicts = sentence.proposals(heading).map(term => Verdict { term, answer: @answer(term, date) })
   for verdict in verdicts {

@@ -57,6 +57,10 @@ pub type Term = day(Day) | hour(Hour) | rope(Place)
 
 // Every day of the week, every hour and every rope.
 pub fn all_terms() -> List<Term> {
+  claim every term: Term {
+    result.has(term) == (if term is :day(day) { sunday <= day <= saturday })
+  }
+
   List.filled_by(saturday + 1, day => Term.day(day))
     + Hour.all.map(hour => Term.hour(hour))
     + Place.all.map(place => Term.rope(place))
