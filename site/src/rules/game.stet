@@ -1,6 +1,7 @@
 // A week of letters. The giants write at night, and Hare pastes and posts on the next day.
 import ./ending { Ending }
 import ./mailbag { ClippingId, Mailbag, Paste }
+import ./meaning
 import ./reader { Reaction, Reader }
 import ./replies
 import ./sentence { Heading, Sentence }
@@ -37,7 +38,7 @@ spec fn is_fairly_read(by: Reader, delivery: Delivery) -> Bool {
   if delivery.paste.to != by.giant { return true }
   doubt = delivery.reaction.doubt else return true
   heading = Heading { from: :hare, to: by.giant.animal, date: delivery.paste.date }
-  delivery.sentence.facts(heading).has(doubt)
+  meaning.states(delivery.sentence, heading, doubt)
     and by.knows.answer(doubt.topic) == some(not doubt.is_so)
 }
 

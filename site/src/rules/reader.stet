@@ -1,6 +1,7 @@
 // A giant as the reader of Hare's letters.
 import ./knowledge { Almanac, Knowledge }
-import ./plan { Plan }
+import ./meaning { proposes, rudeness, states }
+import ./plan { Plan, is_same_kind }
 import ./sentence { Heading, Sentence }
 import ./world { Day, Fact, Giant, Term, Topic }
 
@@ -92,11 +93,16 @@ pub fn Reader.refusals(self) -> List<Term> {
 // still takes in the rest.
 pub fn Reader.read(edit self, sentence: Sentence, date: Day) -> Reaction {
   spec from_hare = Heading { from: :hare, to: old @giant.animal, date }
-  spec stated = sentence.facts(from_hare)
-  spec has_conflict = any fact in stated { (old @knows).answer(fact.topic) == some(not fact.is_so) }
+  spec has_conflict = any fact: Fact {
+    states(sentence, from_hare, fact) and (old @knows).answer(fact.topic) == some(not fact.is_so)
+  }
+
   claim @suspicion() == old @suspicion() + (if has_conflict { 1 } else { 0 })
   claim (result.doubt is not none) == has_conflict
-  claim if result.doubt is some(doubt) { stated.has(doubt) and @doubts == old @doubts + [doubt] }
+  claim if result.doubt is some(doubt) {
+    states(sentence, from_hare, doubt) and @doubts == old @doubts + [doubt]
+  }
+
   claim if result.doubt is none { @doubts == old @doubts }
 
   // No letter can talk a giant out of what it knows.
@@ -104,25 +110,51 @@ pub fn Reader.read(edit self, sentence: Sentence, date: Day) -> Reaction {
     if (old @knows).answer(topic) is some(known) { @knows.answer(topic) == some(known) }
   }
 
-  // It learns only what it's told, and agrees only to what's proposed.
+  // It learns all that it's told, and nothing else.
+  claim every fact: Fact {
+    if states(sentence, from_hare, fact) { @knows.answer(fact.topic) is not none }
+  }
+
   claim every topic: Topic {
-    if @knows.answer(topic) != (old @knows).answer(topic) {
-      any fact in stated { fact.topic == topic }
+    if (old @knows).answer(topic) is none and @knows.answer(topic) is some(is_so) {
+      states(sentence, from_hare, Fact { topic, is_so })
+    }
+  }
+
+  // It answers each proposal, and agrees to just those that suit it and are still to come.
+  claim every term: Term {
+    result.verdicts.any(verdict => verdict.term == term) == proposes(sentence, from_hare, term)
+  }
+
+  claim every verdict in result.verdicts {
+    (verdict.answer == :agreed)
+      == (@knows.answer(:can_come(@giant.animal, verdict.term)) == some(true)
+        and (if verdict.term is :day(day) { date < day <= @last_day }))
+  }
+
+  // Its plan has the last day, hour and rope that it agreed to, and so only what was proposed.
+  claim every term: Term {
+    match last_agreed(result.verdicts, term) {
+      some(agreed) => @plan.includes(term) == (agreed.term == term)
+      none => @plan.includes(term) == (old @plan).includes(term)
     }
   }
 
   claim every term: Term {
     if @plan.includes(term) {
-      (old @plan).includes(term) or sentence.proposals(from_hare).has(term)
+      (old @plan).includes(term) or proposes(sentence, from_hare, term)
     }
   }
+
+  claim result.sting == rudeness(sentence, from_hare)
+  claim @temper == (old @temper + result.sting).clamp(-full_temper, full_temper)
 
   // Being rude, or being nice, is never suspicious in itself.
   claim if sentence.says.all(statement => statement is :mocks(_) | :praises(_)) {
     @suspicion() == old @suspicion()
   }
 
-  claim @giant == old @giant
+  claim @giant == old @giant and @last_day == old @last_day
 
   heading = Heading { from: :hare, to: @giant.animal, date }
   facts = sentence.facts(heading)
@@ -140,6 +172,10 @@ pub fn Reader.read(edit self, sentence: Sentence, date: Day) -> Reaction {
   Reaction { doubt, verdicts, sting }
 }
 
+spec fn last_agreed(verdicts: [Verdict], like: Term) -> Verdict? {
+  verdicts.last_where(verdict => verdict.answer == :agreed and is_same_kind(verdict.term, like))
+}
+
 // Letters are read at nightfall, so the day of the letter itself is already too late.
 fn Reader.answer(self, term: Term, date: Day) -> Answer {
   if term is :day(day) and not (date < day <= @last_day) { return :out_of_range }
@@ -149,6 +185,8 @@ fn Reader.answer(self, term: Term, date: Day) -> Answer {
 // Forgets a day that has come without the rest of the plan being settled.
 pub fn Reader.wake(edit self, today: Day) {
   claim identical(self, Reader { ..old self, plan: @plan })
+  claim @plan.hour == old @plan.hour and @plan.rope == old @plan.rope
+  claim if old @plan.day == today { @plan.day is none } else { @plan.day == old @plan.day }
 
   if @plan.day == today { @plan.day = none }
 }
