@@ -1,7 +1,7 @@
 // A week of letters. The giants write at night, and Hare pastes and posts on the next day.
 import ./ending { Ending }
+import ./history
 import ./mailbag { ClippingId, Mailbag, Paste }
-import ./meaning
 import ./reader { Reaction, Reader }
 import ./replies
 import ./sentence { Heading, Sentence }
@@ -29,18 +29,11 @@ pub type Game {
   // A giant's suspicion is the number of sentences that it has doubted.
   claim @elephant.suspicion() == @deliveries.count(delivery => is_doubted_by(:elephant, delivery))
   claim @hippo.suspicion() == @deliveries.count(delivery => is_doubted_by(:hippo, delivery))
-  // Each of those, read as coming from Hare on the day that it was sent, states the opposite of
-  // something that its reader knows.
-  claim every delivery in @deliveries { is_fairly_read(@elephant, delivery) }
-  claim every delivery in @deliveries { is_fairly_read(@hippo, delivery) }
-
-spec fn is_fairly_read(by: Reader, delivery: Delivery) -> Bool {
-  if delivery.paste.to != by.giant { return true }
-  doubt = delivery.reaction.doubt else return true
-  heading = Heading { from: :hare, to: by.giant.animal, date: delivery.paste.date }
-  meaning.states(delivery.sentence, heading, doubt)
-    and by.knows.answer(doubt.topic) == some(not doubt.is_so)
-}
+  // What it knows, and which sentences it doubted, follow from its own letters.
+  claim history.knows_its_letters(@elephant, @tale, @deliveries)
+  claim history.knows_its_letters(@hippo, @tale, @deliveries)
+  claim history.doubts_fairly(@elephant, @tale, @deliveries)
+  claim history.doubts_fairly(@hippo, @tale, @deliveries)
 
 spec fn is_doubted_by(giant: Giant, delivery: Delivery) -> Bool {
   delivery.paste.to == giant and delivery.reaction.doubt is not none
@@ -112,6 +105,7 @@ fn Game.deliver_next(edit self) {
   }
 
   @deliveries.push(Delivery { paste, sentence, reaction })
+  prove every i in 0..@deliveries.size { @deliveries[..i] == (old @deliveries)[..i] }
 }
 
 fn Game.write_back(edit self, giant: Giant, night: Day) {
