@@ -34,6 +34,12 @@ pub type Game {
   claim history.knows_its_letters(@hippo, @tale, @deliveries)
   claim history.doubts_fairly(@elephant, @tale, @deliveries)
   claim history.doubts_fairly(@hippo, @tale, @deliveries)
+  // So do its plan and its temper.
+  claim history.plans_by_its_letters(@elephant, @deliveries)
+  claim history.plans_by_its_letters(@hippo, @deliveries)
+  claim @elephant.temper == history.temper_after(:elephant, @tale, @deliveries)
+  claim @hippo.temper == history.temper_after(:hippo, @tale, @deliveries)
+  claim @elephant.last_day == @tale.almanac.last_day and @hippo.last_day == @tale.almanac.last_day
 
 spec fn is_doubted_by(giant: Giant, delivery: Delivery) -> Bool {
   delivery.paste.to == giant and delivery.reaction.doubt is not none
@@ -51,12 +57,42 @@ pub fn Game.new(take tale: Tale) -> Game {
 }
 
 pub fn Game.reader(self, giant: Giant) -> read Reader {
+  claim result.giant == giant
+
   if giant == :elephant { @elephant } else { @hippo }
 }
 
-pub fn Game.ending(self) -> Ending? { ending.judge(@elephant, @hippo, @today, @tale.patience) }
+// This is the ending that the page shows. Each ending is claimed of both giants.
+pub fn Game.ending(self) -> Ending? {
+  spec is_secret = every giant: Giant {
+    @deliveries.count(delivery => is_doubted_by(giant, delivery)) < @tale.patience
+  }
 
-pub fn Game.is_spotless(self) -> Bool { @elephant.suspicion() + @hippo.suspicion() == 0 }
+  spec someone_sets_out = any giant: Giant { sets_out(@reader(giant), @today) }
+  spec they_meet = someone_sets_out and @elephant.plan == @hippo.plan
+  spec are_cross = every giant: Giant { @reader(giant).temper == 3 }
+  spec are_fond = every giant: Giant { @reader(giant).temper == -3 }
+  claim (result == some(:unmasked)) == not is_secret
+  claim (result == some(:tug_of_war)) == (is_secret and they_meet and are_cross)
+  claim (result == some(:friends)) == (is_secret and they_meet and not are_cross)
+  claim (result == some(:tea)) == (is_secret and not they_meet and are_fond)
+  claim (result == some(:moon))
+    == (is_secret and someone_sets_out and not they_meet and not are_fond)
+  claim (result is none)
+    == (is_secret and not someone_sets_out and not are_fond and @today < @tale.almanac.last_day)
+
+  ending.judge(@elephant, @hippo, @today, @tale.patience)
+}
+
+spec fn sets_out(giant: Reader, day: Day) -> Bool {
+  giant.plan.day == day and giant.plan.hour is not none and giant.plan.rope is not none
+}
+
+pub fn Game.is_spotless(self) -> Bool {
+  claim result == every delivery in @deliveries { delivery.reaction.doubt is none }
+
+  @elephant.suspicion() + @hippo.suspicion() == 0
+}
 
 pub fn Game.delivered(self, giant: Giant, date: Day) -> List<Delivery> {
   @deliveries.filter(delivery => delivery.paste.to == giant and delivery.paste.date == date)

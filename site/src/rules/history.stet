@@ -1,11 +1,11 @@
 // How a giant's state follows from the sentences that it has read. Game claims these of both
 // giants.
 import ./game { Delivery, Game }
-import ./meaning { states }
-import ./reader { Character, Reader, known_at_first }
+import ./meaning { proposes, rudeness, states }
+import ./reader { Character, Reader, full_temper, known_at_first }
 import ./sentence { Heading }
 import ./tale { Tale }
-import ./world { Fact, Giant }
+import ./world { Fact, Giant, Term }
 
 // The reader takes the letter to be from Hare, and written on the day that it was sent.
 spec fn heading_of(delivery: Delivery) -> Heading {
@@ -70,6 +70,27 @@ pub spec fn doubts_fairly(giant: Reader, tale: Tale, deliveries: [Delivery]) -> 
   }
 }
 
+spec fn was_offered(giant: Giant, deliveries: [Delivery], term: Term) -> Bool {
+  any delivery in deliveries {
+    delivery.paste.to == giant and proposes(delivery.sentence, heading_of(delivery), term)
+  }
+}
+
+// A giant plans on nothing that wasn't proposed in one of its own letters.
+pub spec fn plans_by_its_letters(giant: Reader, deliveries: [Delivery]) -> Bool {
+  every term: Term {
+    if giant.plan.includes(term) { was_offered(giant.giant, deliveries, term) }
+  }
+}
+
+// Each insult or kindness moves its reader's temper by one, as far as the scale goes.
+pub spec fn temper_after(giant: Giant, tale: Tale, deliveries: [Delivery]) -> Int {
+  last = deliveries.last() else return character_of(giant, tale).temper
+  before = temper_after(giant, tale, deliveries[..deliveries.size - 1])
+  if last.paste.to != giant { return before }
+  max(-full_temper, min(before + rudeness(last.sentence, heading_of(last)), full_temper))
+}
+
 // Hare is held to an earlier letter: if a giant took a sentence without a doubt, it doubts any
 // later one that says the opposite.
 pub proof fn hare_is_held_to_his_word(game: Game, earlier: Size, later: Size, fact: Fact) {
@@ -93,4 +114,21 @@ pub proof fn a_trunk_gives_hare_away(game: Game, at: Size) {
   claim game.deliveries[at].reaction.doubt is not none
 
   prove tells(game.deliveries[at], Fact { topic: :has(:hare, :trunk), is_so: true })
+}
+
+// There's no win by accident. Each giant was sent that day, that hour and that rope, and neither
+// had said that it wouldn't come then or there.
+pub proof fn a_win_was_arranged(game: Game, giant: Giant) {
+  require game.ending() == some(:tug_of_war)
+
+  claim game.elephant.plan.hour is some(hour)
+    and game.hippo.plan.rope is some(rope)
+    and every term in [Term.day(game.today), :hour(hour), :rope(rope)] {
+      was_offered(giant, game.deliveries, term)
+        and not character_of(giant, game.tale).refuses.has(term)
+    }
+
+  prove every term in character_of(giant, game.tale).refuses {
+    believes(game.reader(giant), Fact { topic: :can_come(giant.animal, term), is_so: false })
+  }
 }
