@@ -26,6 +26,9 @@ pub type Game {
     delivery.paste == @mail.pastes[i]
       and delivery.sentence == @mail.clippings[delivery.paste.clipping].sentence
   }
+  // What's pasted and not yet read is in today's letters, and all that's been written has arrived.
+  claim every i in @deliveries.size..@mail.pastes.size { @mail.pastes[i].date == @today }
+  claim every clipping in @mail.clippings { clipping.written < @today }
   // A giant's suspicion is the number of sentences that it has doubted.
   claim @elephant.suspicion() == @deliveries.count(delivery => is_doubted_by(:elephant, delivery))
   claim @hippo.suspicion() == @deliveries.count(delivery => is_doubted_by(:hippo, delivery))
@@ -46,6 +49,8 @@ spec fn is_doubted_by(giant: Giant, delivery: Delivery) -> Bool {
 }
 
 pub fn Game.new(take tale: Tale) -> Game {
+  claim result.tale == old tale and result.today == world.monday and result.mail.pastes.is_empty()
+
   var mail = Mailbag()
   for giant in Giant.all {
     mail.receive(giant, world.sunday, tale.news(giant, world.sunday))
@@ -99,11 +104,12 @@ pub fn Game.delivered(self, giant: Giant, date: Day) -> List<Delivery> {
 }
 
 pub fn Game.paste(edit self, id: ClippingId) {
+  claim succeeds == (old @mail).can_paste(id, @today)
+  claim identical(self, Game { ..old self, mail: @mail }) and @mail.clippings == old @mail.clippings
+  claim @mail.pastes[..@mail.pastes.size - (if succeeds { 1 } else { 0 })] == old @mail.pastes
   claim if succeeds {
     @mail.pastes.last() is some(last) and last.clipping == id and last.date == @today
   }
-
-  claim @elephant == old @elephant and @hippo == old @hippo
 
   @mail.paste(id, @today)
 }
@@ -115,7 +121,14 @@ pub fn Game.post(edit self) {
     @deliveries.size == @mail.pastes.size and @today == old @today + 1
   }
 
-  claim @mail.pastes == old @mail.pastes
+  claim if old @ending() is not none { identical(self, old self) }
+  claim @mail.pastes == old @mail.pastes and @tale == old @tale
+
+  // The giants' new letters are dated the night on which they read Hare's.
+  claim every id in old @mail.clippings.size..@mail.clippings.size {
+    @mail.clippings[id].written == old @today
+  }
+
   claim every id, clipping in old @mail.clippings { @mail.clippings.get(id) == clipping }
 
   if @ending() is not none { return }
@@ -145,6 +158,8 @@ fn Game.deliver_next(edit self) {
 }
 
 fn Game.write_back(edit self, giant: Giant, night: Day) {
+  proved require night < @today
+
   reactions = @delivered(giant, night).map(delivery => delivery.reaction)
   answers = replies.to_letter(giant, reactions, @reader(giant).plan, night)
   @mail.receive(giant, night, answers + @tale.news(giant, night))

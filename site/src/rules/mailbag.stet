@@ -36,6 +36,23 @@ pub type Mailbag {
   claim every later in 0..@pastes.size {
     every earlier in 0..later { @pastes[earlier].clipping != @pastes[later].clipping }
   }
+  // No letter holds more than three.
+  claim every giant: Giant {
+    every date: Day { letter_size(@pastes, giant, date) <= 3 }
+  }
+
+spec fn letter_size(pastes: [Paste], giant: Giant, date: Day) -> Int {
+  pastes.count(paste => paste.to == giant and paste.date == date)
+}
+
+// The clipping has arrived by that day, is unused, and fits in that day's letter to the other
+// giant.
+pub spec fn Mailbag.can_paste(self, id: ClippingId, date: Day) -> Bool {
+  clipping = @clippings.get(id) else return false
+  clipping.written < date
+    and (every paste in @pastes { paste.clipping != id })
+    and letter_size(@pastes, clipping.author.other(), date) < 3
+}
 
 pub fn Mailbag.new() -> Mailbag { Mailbag {} }
 
@@ -66,12 +83,7 @@ pub fn Mailbag.paste_of(self, id: ClippingId) -> Paste? {
 
 // Adds a clipping to the end of that day's letter to the giant who didn't write it.
 pub fn Mailbag.paste(edit self, id: ClippingId, date: Day) {
-  spec has_arrived = id < old @clippings.size and old @clippings[id].written < date
-  spec is_unused = every paste in old @pastes { paste.clipping != id }
-  claim succeeds
-    == (has_arrived
-      and is_unused
-      and old @letter_to(@clippings[id].author.other(), date).size < clippings_per_letter)
+  claim succeeds == (old self).can_paste(id, date)
   claim if fails {
     @pastes == old @pastes
   } else {

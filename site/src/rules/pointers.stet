@@ -33,8 +33,14 @@ table pointer_for(phrase: Str) -> Pointer? {
 pub data Piece { text: Text, pointer: Pointer? = none }
 
 pub fn pieces(text: Str) -> List<Piece> {
+  // The page draws a clipping from its pieces, so they have to spell it exactly.
+  claim result.flat_map(piece => piece.text.bytes) == text.bytes
+
   var found = List<Piece>(), plain_from = 0
   for start in word_starts(text) {
+    invariant plain_from <= text.size
+      and found.flat_map(piece => piece.text.bytes) == text.bytes[..plain_from]
+
     if start < plain_from { continue }
     piece = longest_pointer(text[start..]) else continue
     if plain_from < start { found.push(Piece { text: text[plain_from..start] }) }
