@@ -1,0 +1,63 @@
+// What the browser holds after winning each telling. A save has only the numbers of its clippings,
+// so an edit that renumbers these would spoil the weeks that people have saved.
+const saved_wins = """
+  \{"weeks": [
+    ["grandmother", \{"posted": [[4, 6, 0, 2], [13, 14, 16, 8, 11], [9]], "draft": []}],
+    ["crocodile", \{"posted": [[7, 0, 3], [12, 13, 15, 1, 10], [14, 25, 18, 8, 20], [23]], "draft": []}],
+    ["tortoise", \{"posted": [[4, 0], [12, 13, 8], [6, 2, 3, 17], [28, 7, 9, 24], [20, 21, 37, 25]], "draft": []}]
+  ], "found": []}
+  """
+
+pub fn winning_week(telling: Telling) -> Week {
+  progress = json.decode<Progress>(saved_wins) catch e { panic("the saved wins don't load: {e}") }
+  progress.week(telling)
+}
+
+test "a week that was saved as a win is still a spotless win" {
+  telling = each(Telling.grandmother, Telling.crocodile, Telling.tortoise)
+  game = winning_week(telling).replay(telling.tale())
+  expect game.ending() == some(:tug_of_war) and game.is_spotless()
+}
+
+fn play(edit progress: Progress, telling: Telling, days: [List<Size>]) {
+  for ids in days {
+    for id in ids { progress.week_to_change(telling).snip(telling.tale(), id) }
+    progress.post(telling)
+  }
+}
+
+test "an ending is found on the day that it comes, once, and only for its own telling" {
+  days = winning_week(:crocodile).posted
+  var progress = Progress {}
+  play(edit progress, :crocodile, days[..3])
+  expect progress.found == [] and progress.best(:crocodile) == :begun
+  play(edit progress, :crocodile, days[3..])
+  progress.week_to_change(:crocodile).take_back(Telling.crocodile.tale())
+  progress.post(:crocodile)
+  expect progress.found == [Finding { telling: :crocodile, ending: :tug_of_war, is_spotless: true }]
+  expect Telling.all.map(telling => progress.best(telling)) == [:unplayed, :spotless, :unplayed]
+}
+
+test "a spotless week that isn't a win earns no stamp" {
+  var progress = Progress {}
+  play(edit progress, :grandmother, [[], [], []])
+  expect progress.has_found(:forgotten) and not progress.has_found(:tug_of_war)
+  expect progress.best(:grandmother) == :begun
+}
+
+test "whatever numbers a save holds, it loads, and can be played on" (
+  telling: Telling,
+  days: List<List<u8>>,
+  stray: Size,
+) {
+  posted = days.map(ids => ids.map(id => Size(id % 48)) + [stray])
+  var progress = Progress {}
+  progress.weeks[telling] = Week { posted, draft: [stray, 0, 0, 1, 2, 3] }
+  expect json.decode<Progress>(json.encode(progress)) == progress
+  progress.post(telling)
+  week = progress.week(telling)
+  game = week.replay(telling.tale())
+  expect game.today <= telling.tale().almanac.last_day and week.draft == []
+  expect week.posted.flat_map(ids => ids)
+    == game.deliveries.map(delivery => delivery.paste.clipping)
+}
