@@ -27,3 +27,17 @@ test "each shift says what a phrase meant, and what it will mean" {
     "tomorrow: Tuesday, Thursday",
   ]
 }
+
+fn meanings(text: Str) -> List<Text> {
+  heading = Heading { from: :hare, to: :hippo, date: monday }
+  pieces(text).filter_map(piece => piece.pointer).map(pointer => pointer.meaning(heading))
+}
+
+expect meanings("I, me, my, mine, myself") == List.filled(5, "Hare")
+expect meanings("You, your, yours, yourself") == List.filled(4, "Hippo")
+expect meanings("Here, my place, your place") == ["the anthill", "the anthill", "the wallow"]
+
+expect meanings("Yesterday, today, tomorrow, the day after tomorrow")
+  == ["Sunday", "Monday", "Tuesday", "Wednesday"]
+
+expect meanings("In three days, in four days, in five days") == ["Thursday", "Friday", "Saturday"]

@@ -21,6 +21,13 @@ test "a damaged week loses only what the rules refuse" {
   expect Week.of(game) == Week { posted: [[0, 4]], draft: [2] } and game.today == tuesday
 }
 
+test "taking back leaves the ending, though the save has days after it" {
+  var week = Week { posted: [[], [], [0], [1], [2]] }
+  expect week.replay(first_tale).ending() == some(:forgotten)
+  week.take_back(first_tale)
+  expect week == Week { posted: [[], []], draft: [0] }
+}
+
 test "a clipping moves before another, or to the end" {
   var week = Week { draft: [0, 4, 1, 2] }
   week.reorder(2, 1)

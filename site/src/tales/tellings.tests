@@ -3,7 +3,7 @@ import ../rules/game { Game }
 import ../rules/playing { send }
 import ../rules/pointers { Pointer }
 import ../rules/sentence { Heading, Offer, Sentence, Statement, When }
-import ../rules/world { Fact, Giant, Hour, Place, day_name }
+import ../rules/world { Fact, Giant, Hour, Place, Term, day_name }
 import ./english
 
 data Line { telling: Telling, author: Giant, night: Int, sentence: Sentence }
@@ -118,5 +118,28 @@ test "there's news for every morning of the week, and for no other" {
     tale = telling.tale()
     mornings = tale.almanac.last_day - world.monday
     expect tale.elephant.news.size == mornings and tale.hippo.news.size == mornings
+  }
+}
+
+fn suit_both(telling: Telling) -> List<Term> {
+  game = Game(telling.tale())
+  refused = game.elephant.refusals() + game.hippo.refusals()
+  world.all_terms().filter(term => not refused.has(term))
+}
+
+test "the giants refuse what the openings and hints say that they do" {
+  expect suit_both(:grandmother) == world.all_terms()
+  expect suit_both(:crocodile).filter(term => term is not :day(_))
+    == [:hour(:dusk), :rope(:anthill)]
+  expect suit_both(:tortoise).filter(term => term is :hour(_)) == [:hour(:dawn)]
+}
+
+// The claims about earlier letters leave out a sentence that says both a thing and its opposite.
+test "no sentence contradicts itself, on whichever day it's sent" {
+  for line in all_lines() {
+    for date in world.monday..=world.saturday {
+      facts = line.sentence.facts(Heading { from: :hare, to: line.author.other().animal, date })
+      expect Set.of(facts.map(fact => fact.topic)).size == facts.size
+    }
   }
 }
