@@ -47,3 +47,10 @@ test "a giant knows what it won't do, and not what the other won't" {
   ]
   expect tab.has_text(css(".dossier"), "and any day, hour or rope suits Hippo.")
 }
+
+test "a giant remembers when Hare has offered to come" {
+  tab = open_telling("crocodile")
+  play_days(tab, [["Noon is"]])
+  tab.click("What Hippo knows")
+  expect tab.texts(css("[aria-label='About Hare'] li"))[6..] == ["Hare can come at noon."]
+}
