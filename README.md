@@ -13,15 +13,30 @@ It's written in Stet, whose pages are experimental. It has been tried only in Ch
 
 ## The rules that it keeps
 
-**Every sentence sent is an exact clipping, and each clipping is used once.** It's proved that whatever a giant reads is, unchanged, a sentence that the other giant wrote on an earlier day, that no clipping is pasted twice, and that posting delivers everything pasted. It's also proved that a paste is refused only if the clipping hasn't arrived, is used, or won't fit. If a giant writes the same words on two nights, those are two clippings.
+The proofs are about the game in site/src/rules, for any tale and any moves. They begin at a sentence's meaning, which is written by hand beside its English, and they stop at the page. They say nothing of a call that panics, as it would if a count of days overflowed. No rule is left to a check at run time.
 
-**Readers take pronouns and relative dates from the letter in front of them.** A sentence doesn't record its author or its date. It's proved that "I", "you", "here", "your place" and counts of days are worked out from a letter's heading, that a giant reads under a heading from Hare to itself, and that it agrees only to what was proposed under that heading. Each sentence's meaning is written by hand beside its English. Tests check that the two name the same days, hours and places, and that a statement about "I" or "you" has that word. Nothing checks the rest of the match, such as which sentences are insults.
+**Every sentence sent is an exact clipping, and each clipping is used once.** If a giant writes the same words on two nights, those are two clippings.
 
-**Suspicion rises only when a statement conflicts with something that the reader knows.** It's proved that a sentence adds exactly one if it states the opposite of something that its reader already knew, and otherwise adds nothing, and that a giant's suspicion is the number of such sentences sent to it. A giant never unlearns anything, and learns only what it's told. What the giants know at the start is only tested.
+- Proved: whatever a giant reads is, unchanged, a sentence from one of the other giant's earlier letters. No clipping is pasted twice, no letter holds more than three, and posting delivers everything pasted, until the story is over. A paste is refused exactly when the clipping hasn't arrived, is used, or won't fit. Splitting a sentence to mark its words loses none of its text.
+- Only tested: what goes into each giant's letters, which is its answers and then its news.
 
-**The tug of war needs both giants at the same rope at the same hour.** It's proved that this ending comes exactly when both have agreed to today, the same hour and the same rope, both are fit to pull, and neither has seen through the trick. If all that holds but the tempers, they become friends.
+**Readers take pronouns and relative dates from the letter in front of them.** A sentence doesn't record its author or its date.
 
-These are only tested: the choice among the other endings, tempers, which proposals a giant accepts, the giants' answers, saving and taking back, that each telling can be won with no suspicion, and all that the page shows.
+- Proved: a giant reads under a heading from Hare to itself, dated the day of posting, and "I", "you", "here", "your place" and counts of days are worked out from that heading. The facts, proposals and insults that it takes from a sentence are all that the sentence means, and nothing more. A proposal also says that its sender can come.
+- Only tested: that the English says what the meaning does. tales/english.tests reads the words of every sentence in the tellings, and of every answer that a giant can give, and has to arrive at the same meaning and tone. It works from a list of phrases, and fails on a word such as "trunk" or "not" that it can't account for. It would miss an insult or a description that's in neither its list nor the meaning. The pencil notes are only tested too.
+
+**Suspicion rises only when a statement conflicts with something that the reader knows.**
+
+- Proved: a sentence adds exactly one if it states the opposite of something that its reader already knew, and otherwise adds nothing. A giant's suspicion is the number of such sentences sent to it. It starts out knowing just how each animal is made, the week's weather and markets, and when and where it can come. It learns whatever is new in its own letters from Hare, and nothing else, and never unlearns anything.
+- Proved from those: a sentence that means "I have a trunk" always raises a doubt. So does one that contradicts an earlier sentence which the same giant didn't doubt, unless one of the two contradicts itself.
+- Only tested: that no sentence in the tellings contradicts itself, that each mention of Elephant's trunk in his news does give Hare away, and that the giants never lie.
+
+**The tug of war needs both giants at the same rope at the same hour.**
+
+- Proved: this ending comes exactly when both have agreed to today, the same hour and the same rope, both are fit to pull, and neither has seen through the trick. If all that holds but the tempers, they become friends. The other four endings are proved as exactly, and a week is spotless just when no sentence was doubted. A giant agrees to a proposal exactly when it suits and, if it's a day, is still to come in the story. It never plans on anything that it refuses, or that wasn't proposed in its own letters. Its temper follows from the insults and kindnesses that it has read.
+- Only tested: that a plan is kept from one day to the next, or its day forgotten, when it should be.
+
+These are only tested too: saving, reordering and taking back, each telling's weather, refusals and patience, that each can be won with no suspicion, and all that the page shows, including that it shows the ending which the rules chose. rules/model.tests plays whole weeks against a plain model whose giants read the English.
 
 ## Where the brief was silent
 
@@ -30,11 +45,14 @@ These are only tested: the choice among the other endings, tempers, which propos
 - A sentence that raises a doubt still counts for whatever else it says. Three doubts expose Hare, or two in the last telling.
 - A proposal that doesn't suit, or a day that has gone by, is turned down without suspicion.
 - A giant believes anything new that Hare says, so Hare can be caught contradicting an earlier letter.
+- A giant knows which days, hours and ropes suit it, so telling it otherwise raises a doubt.
 - Letters are read at night, so the earliest meeting is the next day. A giant forgets an agreed day if it comes before the hour and the rope are settled.
 - If a giant sets out and doesn't meet the other, the story ends. If both grow fully fond of Hare, they come to tea.
 
 ## The code
 
-Under site/src, rules/ is the game, with no page in it, and tales/ has the letters and the epilogues. play.stet is the state, views/ are the screens, and art/ is the SVG. A save holds only the numbers of the clippings sent each day, and is replayed through the rules. So adding a sentence to a tale changes the weeks that people have saved in it.
+Under site/src, rules/ is the game, with no page in it, and tales/ has the letters and the epilogues. play.stet is the state, views/ are the screens, and art/ is the SVG. A save holds only the numbers of the clippings sent each day, and is replayed through the rules. So adding a sentence to a tale changes the weeks that people have saved in it, and tales/progress.tests keeps a saved win for each telling to notice that.
+
+rules/meaning.stet and rules/history.stet are only for claims. They and the two models in the tests say again what the code works out, on purpose, so don't merge them with it. A new sentence may need its phrase added to tales/english.tests.
 
 The page uses Stet's look, icons, dialog, tabs, toasts and extra/sortable. It leaves out extra/undo, since a saved week is already its own history, and tooltips, since a word's new meaning has to stay in view, on a phone too. What a giant knows is a few short lists, so there's no data table.
