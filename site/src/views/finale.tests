@@ -68,3 +68,13 @@ test "two kindnesses each end Tortoise's telling in tea" {
   play_days(tab, [["breakfast", "sweetheart"], ["loveliest", "soft spot"]])
   expect tab.is_visible("Tea for three")
 }
+
+test "starting over from an ending asks first" {
+  tab = open_telling("grandmother")
+  play_days(tab, almost_won + [["over with tomorrow", "mother"]])
+  tab.click("Start over")
+  expect tab.is_visible("Go back to Monday?")
+  tab.click("Cancel")
+  tab.reload()
+  expect tab.is_visible("Friends at the rope")
+}
