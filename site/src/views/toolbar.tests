@@ -1,5 +1,5 @@
 import test_tabs { css }
-import ../driving { open_telling, play_days }
+import ../driving { almost_won, open_telling, play_days }
 
 with test_tabs
 
@@ -24,4 +24,18 @@ test "starting over asks first" {
   tab.click("Start over")
   tab.click("Throw them away")
   expect tab.is_visible("Post Monday’s letters") and tab.count(css(".hole")) == 0
+}
+
+test "the question stays with its own telling, though another tab ends the story" {
+  tab = open_telling("crocodile")
+  play_days(tab, [["come here"]])
+  tab.visit("/?telling=grandmother")
+  play_days(tab, almost_won)
+  tab.click("Start over")
+  play_days(open_telling("grandmother"), [["over with tomorrow"]])
+  expect tab.is_visible("Go back to Monday?")
+  tab.click("Throw them away")
+  expect tab.is_visible("Post Monday’s letters")
+  tab.visit("/?telling=crocodile")
+  expect tab.is_visible("Post Tuesday’s letters")
 }
