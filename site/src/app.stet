@@ -5,6 +5,9 @@ import ./views/desk { Desk }
 import ./views/finale { Finale }
 import ./views/reading { Reading }
 
+// On any screen, a week is thrown away only once the player has said yes about that very telling.
+claim before play.throw_away(telling) { play.may_throw_away(telling) returned true }
+
 view Page() {
   // Each day's new letters are at the top of the page.
   task show_top {

@@ -1,6 +1,7 @@
 // The page's state: which tale is open, and what the player has done in each.
 import router
 import storage
+import widgets/dialog
 import widgets/toasts
 import ./rules/mailbag { ClippingId }
 import ./rules/week { Week }
@@ -60,7 +61,17 @@ pub fn take_back() {
   @saved.change(it => it.week_to_change(open).take_back(open.tale()))
 }
 
-pub fn start_over() {
-  open = @telling
-  @saved.change(it => it.weeks[open] = Week {})
+pub fn start_over() { throw_away(@telling) }
+
+pub fn may_throw_away(open: Telling) -> Bool {
+  claim if result { dialog.confirm returned true }
+
+  await dialog.confirm(
+    "Go back to Monday?",
+    detail: "Your letters in “{open.tale().title}” will be thrown away. You’ll keep the endings that you’ve found.",
+    accept: "Throw them away",
+    is_destructive: true,
+  )
 }
+
+fn throw_away(open: Telling) { @saved.change(it => it.weeks[open] = Week {}) }

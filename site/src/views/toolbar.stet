@@ -37,13 +37,5 @@ pub view Toolbar() {
 }
 
 fn ask_to_start_over() {
-  detail = "This week’s letters will be thrown away. You’ll keep the endings that you’ve found."
-  if await dialog.confirm(
-    "Go back to Monday?",
-    detail: detail,
-    accept: "Throw them away",
-    is_destructive: true,
-  ) {
-    play.start_over()
-  }
+  if await play.may_throw_away(play.telling) { play.start_over() }
 }
