@@ -1,3 +1,4 @@
+import widgets/dialog
 import widgets/toasts
 import ./play
 import ./views/cover { Cover }
@@ -28,6 +29,7 @@ view Page() {
     if play.reading is some(night) {
       <Reading game={play.game} night={night} on.close={play.stop_reading()}/>
     }
+    <dialog.ConfirmDialog/>
     <toasts.ToastList/>
   </div>
 }

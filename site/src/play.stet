@@ -61,9 +61,12 @@ pub fn take_back() {
   @saved.change(it => it.week_to_change(open).take_back(open.tale()))
 }
 
-pub fn start_over() { throw_away(@telling) }
+pub fn start_over() {
+  open = @telling
+  if await may_throw_away(open) { throw_away(open) }
+}
 
-pub fn may_throw_away(open: Telling) -> Bool {
+fn may_throw_away(open: Telling) -> Bool {
   claim if result { dialog.confirm returned true }
 
   await dialog.confirm(

@@ -23,6 +23,7 @@ test "a spotless win outlasts starting over" {
   tab = open_tab("/?telling=grandmother")
   play_days(tab, almost_won + [["over with tomorrow"]])
   tab.click("Start over")
+  tab.click("Throw them away")
   play_days(tab, [[], [], []])
   tab.click("All tellings")
   expect tab.texts(css(".stamp")) == ["Spotless", "Play", "Play"]

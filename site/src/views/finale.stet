@@ -30,7 +30,7 @@ pub view Finale(ending: Ending) {
           <Icon name={icons.undo_2}/>
           "Take back {day_name(play.game.today - 1)}"
         </button>
-        <button on.click={play.start_over()}>"Start over"</button>
+        <button on.click={await play.start_over()}>"Start over"</button>
         <a class="button" href="?">"All tellings"</a>
       </footer>
     </article>

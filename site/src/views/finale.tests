@@ -12,6 +12,7 @@ test "a spotless win says so, and can be started over" {
     == ["The great tug of war", "Both giants came to the ford at dawn on Thursday."]
   expect tab.count(css(".medal")) == 1
   tab.click("Start over")
+  tab.click("Throw them away")
   expect tab.is_visible("Post Monday’s letters") and tab.count(css(".hole")) == 0
 }
 

@@ -1,6 +1,5 @@
 // The bar above the desk, with the tale's goal and the ways to get help.
 import icons { Icon }
-import widgets/dialog
 import ../play
 import ../rules/world { day_name }
 import ./help { HintsDialog, RulesDialog }
@@ -25,7 +24,7 @@ pub view Toolbar() {
     <button class="on-desk" aria-label="How to play" on.click={@open = :rules}>
       <Icon name={icons.book_open}/><span>"How to play"</span>
     </button>
-    <button class="on-desk" aria-label="Start over" on.click={await ask_to_start_over()}>
+    <button class="on-desk" aria-label="Start over" on.click={await play.start_over()}>
       <Icon name={icons.rotate_ccw}/><span>"Start over"</span>
     </button>
   </header>
@@ -33,9 +32,4 @@ pub view Toolbar() {
   if @open == some(:hints) {
     <HintsDialog hints={tale.hints} on.close={@open = none}/>
   }
-  <dialog.ConfirmDialog/>
-}
-
-fn ask_to_start_over() {
-  if await play.may_throw_away(play.telling) { play.start_over() }
 }
