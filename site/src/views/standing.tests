@@ -54,3 +54,10 @@ test "a giant remembers when Hare has offered to come" {
   tab.click("What Hippo knows")
   expect tab.texts(css("[aria-label='About Hare'] li"))[6..] == ["Hare can come at noon."]
 }
+
+test "on a phone, what a giant knows opens at its title" {
+  tab = open_telling("tortoise")
+  tab.resize(340, 640)
+  tab.click("What Hippo knows")
+  expect tab.bounding_box(css(".dossier h2")).y > 0
+}
