@@ -37,3 +37,25 @@ test "a new day starts at the top of the page" {
   wait(1s)
   expect tab.bounding_box(css(".toolbar")).y == 0
 }
+
+test "every dialog opens with its title in view, however small the window" {
+  set_time_limit(2m)
+  tab = open_telling("tortoise")
+  cut(tab, ["breakfast", "three days", "drip", "sweetheart", "noon", "poured"])
+  openers = ["Hints", "How to play", "Start over", "What Hippo knows", "Post Monday’s letters"]
+  var out_of_sight = List<Text>()
+  for (width, height) in [(340, 560), (740, 340)] {
+    tab.resize(width, height)
+    for opener in openers {
+      tab.click(opener)
+      wait(1s)
+      (sheet, title) = (tab.bounding_box(css("dialog")), tab.bounding_box(css("dialog h2")))
+      if not (0 <= sheet.y <= title.y) { out_of_sight.push("{opener}, {width} wide") }
+      tab.press("escape")
+    }
+
+    tab.click("Take back Monday")
+  }
+
+  expect out_of_sight == []
+}
