@@ -34,7 +34,12 @@ dialog[open] {
 }
 
 dialog > * { margin: 0 }
-dialog h2 { font-size: 1.6rem }
+
+/* A long dialog gives its title the focus, so that it opens at the top. */
+dialog h2 {
+  outline: none;
+  font-size: 1.6rem;
+}
 
 :root:has(:modal) { overflow: hidden }
 

@@ -9,7 +9,7 @@ pub view Dossier(giant: Reader, on.close) {
   facts = giant.knows.facts().filter(fact => not is_free_time(fact, giant.giant.animal))
 
   <dialog.Dialog class="dossier" aria-label={title} on.close={on.close()}>
-    <h2>{title}</h2>
+    <h2 tabindex="-1" autofocus>{title}</h2>
     <p>
       "Only a sentence that conflicts with one of these raises suspicion. Anything else that Hare says is believed, and remembered."
     </p>
@@ -25,7 +25,7 @@ pub view Dossier(giant: Reader, on.close) {
     <p>
       "Apart from that, the week is dry and has no market, and any day, hour or rope suits {giant.giant.title}."
     </p>
-    <footer><button autofocus on.click={on.close()}>"Close"</button></footer>
+    <footer><button on.click={on.close()}>"Close"</button></footer>
   </dialog.Dialog>
 }
 

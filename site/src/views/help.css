@@ -3,8 +3,6 @@
   max-width: calc(100vw - 1.5rem);
 }
 
-h2 { outline: none }
-
 .rules {
   display: grid;
   grid-template-columns: repeat(auto-fit, minmax(min(17rem, 100%), 1fr));

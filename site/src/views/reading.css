@@ -11,7 +11,6 @@
 }
 
 h2 {
-  outline: none;
   color: var(--cream);
   text-align: center;
 }
