@@ -1,4 +1,4 @@
-import test_tabs { css, open_tab, wait }
+import test_tabs { BrowserTab, css, open_tab, wait }
 import ../driving { almost_won, cut, open_telling, play_days }
 
 with test_tabs
@@ -58,4 +58,24 @@ test "every dialog opens with its title in view, however small the window" {
   }
 
   expect out_of_sight == []
+}
+
+fn bottom_of(tab: BrowserTab, selector: Str) -> F64 {
+  box = tab.bounding_box(css(selector))
+  box.y + box.height
+}
+
+fn scroll_down(tab: BrowserTab, pixels: F64) {
+  tab.scroll_by(css(".desk > footer"), 0.0, pixels)
+  wait(1s)
+}
+
+test "on a laptop, the last clipping's notes stay in view beside the older letters" {
+  tab = open_telling("tortoise")
+  tab.resize(1366, 650)
+  play_days(tab, [[], [], [], []])
+  cut(tab, ["someone who matters", "manners", "blame you"])
+  scroll_down(tab, 100.0)
+  expect bottom_of(tab, ".to-hippo li:last-child .notes")
+    <= tab.bounding_box(css(".desk > footer")).y
 }
