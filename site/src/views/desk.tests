@@ -79,3 +79,27 @@ test "on a laptop, the last clipping's notes stay in view beside the older lette
   expect bottom_of(tab, ".to-hippo li:last-child .notes")
     <= tab.bounding_box(css(".desk > footer")).y
 }
+
+test "in any window, whatever is below the Post bar moves up as the page is scrolled" {
+  set_time_limit(2m)
+  tab = open_telling("tortoise")
+  play_days(tab, [[], [], [], []])
+  cut(tab, ["someone who matters", "manners", "blame you"])
+  var pinned = Set<Text>()
+  for (width, height) in [
+    (340, 560), (650, 340), (740, 360), (1024, 600), (1100, 650), (1920, 950),
+  ] {
+    tab.resize(width, height)
+    scroll_down(tab, -5000.0)
+    for _ in 0..4 {
+      before = bottom_of(tab, ".to-hippo .clippings")
+      is_hidden = before > tab.bounding_box(css(".desk > footer")).y
+      scroll_down(tab, 200.0)
+      if is_hidden and bottom_of(tab, ".to-hippo .clippings") == before {
+        pinned.add("{width} by {height}")
+      }
+    }
+  }
+
+  expect pinned.keys() == []
+}
