@@ -24,12 +24,19 @@
 .for-elephant { grid-area: for-elephant }
 .for-hippo { grid-area: for-hippo }
 
+/* A reply stays beside the letters as they scroll. It's held by its foot, so that one too tall for
+   the window still scrolls clear of the Post bar. A short one is padded out to the window's top. */
 .for-elephant, .for-hippo {
+  --room-above: 1rem;
+  --room-below: 4rem;
   position: sticky;
-  top: 1rem;
+  bottom: var(--room-below);
   z-index: 1;
   display: grid;
   gap: 0.7rem;
+  align-content: start;
+  align-self: end;
+  min-height: min(100%, 100dvh - var(--room-above) - var(--room-below));
 }
 
 footer {
@@ -83,7 +90,7 @@ footer {
 
   .papers { grid-template: "letters reply" / 1fr 1fr }
   .from-elephant, .from-hippo { grid-area: letters }
-  .for-elephant, .for-hippo { grid-area: reply; top: 3.4rem }
+  .for-elephant, .for-hippo { grid-area: reply; --room-above: 3.4rem }
   .papers > .aside { display: none }
 }
 
@@ -93,7 +100,7 @@ footer {
     padding-inline: 0.75rem;
   }
 
-  .for-elephant, .for-hippo { position: static }
+  .for-elephant, .for-hippo { position: static; min-height: 0 }
   .which-day { display: none }
   footer { padding-inline: 0.4rem }
 }

@@ -80,6 +80,16 @@ test "on a laptop, the last clipping's notes stay in view beside the older lette
     <= tab.bounding_box(css(".desk > footer")).y
 }
 
+test "a reply that fits the window stays whole beside the oldest letters" {
+  tab = open_telling("tortoise")
+  tab.resize(1366, 650)
+  play_days(tab, [[], [], [], []])
+  cut(tab, ["blame you"])
+  scroll_down(tab, 600.0)
+  expect tab.bounding_box(css(".of-hippo")).y == 16.0
+  expect bottom_of(tab, ".to-hippo") < tab.bounding_box(css(".desk > footer")).y
+}
+
 test "in any window, whatever is below the Post bar moves up as the page is scrolled" {
   set_time_limit(2m)
   tab = open_telling("tortoise")
