@@ -79,3 +79,12 @@ test "starting over from an ending asks first" {
   tab.reload()
   expect tab.is_visible("Friends at the rope")
 }
+
+test "a day that was agreed too early is given as forgotten, and not as never agreed" {
+  tab = open_telling("grandmother")
+  play_days(tab, [["Dawn suits"], ["over with tomorrow", "precisely"], ["settle this"]])
+  expect verdict(tab) == [
+    "Nobody came",
+    "Elephant had agreed to no day and no rope. Hippo had forgotten about Wednesday, which came before the rest was settled.",
+  ]
+}
