@@ -1,6 +1,7 @@
 // Helpers for tests that play the game.
 import ./game { Game }
 import ./mailbag { ClippingId }
+import ./tale { Tale }
 import ./world { Giant }
 
 // Pastes the unused clippings that have these words, and posts both letters.
@@ -17,4 +18,20 @@ fn find(game: Game, author: Giant, words: Str) -> ClippingId {
   }
 
   panic("{author.title} has written no unused sentence with “{words}”")
+}
+
+// Plays to an ending, and sends about one unused clipping in five each day. The same seed always
+// makes the same choices, by the clippings' numbers.
+pub fn play_out(take tale: Tale, seed: u32) -> Game {
+  var game = Game(tale), state = seed
+  while game.ending() is none {
+    for id in reverse 0..game.mail.clippings.size {
+      state = state *% 1664525 +% 1013904223
+      if (state >> 16) % 5 == 0 { game.paste(id) catch _ { continue } }
+    }
+
+    game.post()
+  }
+
+  game
 }
