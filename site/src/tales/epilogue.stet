@@ -4,7 +4,7 @@ import ../rules/game { Game }
 import ../rules/plan { Outing }
 import ../rules/reader { Reader }
 import ../rules/wording
-import ../rules/world { Fact, Giant, day_name }
+import ../rules/world { Day, Fact, Giant, day_name }
 
 pub table story(ending: Ending) -> Str {
   :tug_of_war => "They pulled until the ground shook, on either side of a thicket, and neither gained an inch. Hare sat in the middle and did nothing at all. To this day, both giants step aside when a hare comes down the path."
@@ -21,7 +21,7 @@ pub fn reason(game: Game, ending: Ending) -> Text {
     :tug_of_war => meeting(game)
     :friends => "{meeting(game)} {about_each(game, giant => short_of_cross(giant))}"
     :tea => "You sent both giants more kindness than they could bear."
-    :moon | :forgotten => about_each(game, giant => whereabouts(giant, game.today))
+    :moon | :forgotten => about_each(game, giant => whereabouts(game, giant))
     :unmasked => about_each(game, giant => last_straw(giant, game.tale.patience))
   }
 }
@@ -45,19 +45,41 @@ fn short_of_cross(giant: Reader) -> Text? {
   "{giant.giant.title} was {missing} short of pulling."
 }
 
-fn whereabouts(giant: Reader, today: Int) -> Text? {
+fn whereabouts(game: Game, giant: Reader) -> Text? {
   name = giant.giant.title
-  if giant.plan.outing(today) is some(outing) { return "{name} came to {trip(outing, today)}." }
+  if giant.plan.outing(game.today) is some(outing) {
+    return "{name} came to {trip(outing, game.today)}."
+  }
 
-  var missing = List<Text>()
-  if giant.plan.day is none { missing.push("day") }
+  var missing = List<Text>(), reasons = List<Text>()
+  if giant.plan.day is none {
+    match last_agreed_day(game, giant.giant) {
+      some(day) =>
+        reasons.push("had forgotten about {day_name(day)}, which came before the rest was settled")
+      none => missing.push("day")
+    }
+  }
+
   if giant.plan.hour is none { missing.push("hour") }
   if giant.plan.rope is none { missing.push("rope") }
-  if missing.is_empty() and giant.plan.day is some(day) {
+  if not missing.is_empty() { reasons.push("had agreed to no {missing.join(" and no ")}") }
+  if reasons.is_empty() and giant.plan.day is some(day) {
     return "{name} was not coming until {day_name(day)}."
   }
 
-  "{name} had agreed to no {missing.join(" and no ")}."
+  "{name} {reasons.join(", and ")}."
+}
+
+// A forgotten day is no longer in the giant's plan, so this looks through its letters.
+fn last_agreed_day(game: Game, giant: Giant) -> Day? {
+  for delivery in reverse game.deliveries {
+    if delivery.paste.to != giant { continue }
+    for verdict in reverse delivery.reaction.verdicts {
+      if verdict.answer == :agreed and verdict.term is :day(day) { return day }
+    }
+  }
+
+  none
 }
 
 fn last_straw(giant: Reader, patience: Int) -> Text? {
