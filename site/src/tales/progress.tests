@@ -1,3 +1,7 @@
+import codec
+import sha256
+import ../rules/playing { play_out }
+
 // What the browser holds after winning each telling. A save has only the numbers of its clippings,
 // so an edit that renumbers these would spoil the weeks that people have saved.
 const saved_wins = """
@@ -17,6 +21,24 @@ test "a week that was saved as a win is still a spotless win" {
   telling = each(Telling.grandmother, Telling.crocodile, Telling.tortoise)
   game = winning_week(telling).replay(telling.tale())
   expect game.ending() == some(:tug_of_war) and game.is_spotless()
+}
+
+// Sums up the sentence behind every number, and the ending, in a hundred weeks.
+fn numbering(telling: Telling) -> Text {
+  var hash = sha256.Sha256()
+  for seed in 0..100 {
+    game = play_out(telling.tale(), u32(seed))
+    for clipping in game.mail.clippings { hash.add(clipping.sentence.text) }
+    hash.add(game.ending()?.name else panic("it was played out"))
+  }
+
+  codec.hex(hash.digest()[..4])
+}
+
+// Adding, removing or moving a sentence fails this, and so does a rule that changes an answer. Any
+// of those alters the weeks that people have saved. Only a rewording is safe to just copy in here.
+test "a saved number still stands for the same sentence" {
+  expect Telling.all.map(numbering) == ["7fd6db98", "2a42d134", "ba90c5e3"]
 }
 
 fn play(edit progress: Progress, telling: Telling, days: [List<Size>]) {
