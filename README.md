@@ -11,9 +11,16 @@ Choose a sentence to cut it out, read the pencil notes under it, and post the da
 
 It's written in Stet, whose pages are experimental. It has been tried only in Chromium.
 
+## Questions for the owner
+
+- **Should Take back be undoable?** It drops the later day's letters without asking, so a double click on it loses a posted day. It could keep them for a Redo.
+- **Will the tales be edited once people have saves?** A save holds only the numbers of its clippings, so adding a sentence changes saved weeks without a word. A test notices, but nothing migrates them. Saving the words too would allow that.
+- **Should the page say when a save can't be read?** It starts all three tellings afresh, with no endings found, and says nothing. This takes a save that was edited by hand or written by another version.
+- **Should a giant be bound by its own proposal?** Hippo can write "Make it Thursday", and still won't come until Hare has sent her a day.
+
 ## The rules that it keeps
 
-The proofs are about the game in site/src/rules, for any tale and any moves. They begin at a sentence's meaning, which is written by hand beside its English, and they stop at the page. They say nothing of a call that panics, as it would if a count of days overflowed. No rule is left to a check at run time.
+The proofs are about the game in site/src/rules, for any tale and any moves. They begin at a sentence's meaning, which is written by hand beside its English, and apart from starting over they stop at the page. They say nothing of a call that panics, as it would if a count of days overflowed. No rule is left to a check at run time.
 
 **Every sentence sent is an exact clipping, and each clipping is used once.** If a giant writes the same words on two nights, those are two clippings.
 
@@ -23,18 +30,23 @@ The proofs are about the game in site/src/rules, for any tale and any moves. The
 **Readers take pronouns and relative dates from the letter in front of them.** A sentence doesn't record its author or its date.
 
 - Proved: a giant reads under a heading from Hare to itself, dated the day of posting, and "I", "you", "here", "your place" and counts of days are worked out from that heading. The facts, proposals and insults that it takes from a sentence are all that the sentence means, and nothing more. A proposal also says that its sender can come.
-- Only tested: that the English says what the meaning does. tales/english.tests reads the words of every sentence in the tellings, and of every answer that a giant can give, and has to arrive at the same meaning and tone. It works from a list of phrases, and fails on a word such as "trunk" or "not" that it can't account for. It would miss an insult or a description that's in neither its list nor the meaning. The pencil notes are only tested too.
+- Only tested: whose home is where, and that the English says what the meaning does. tales/english.tests reads the words of every sentence in the tellings, and of every answer that a giant can give, and has to arrive at the same meaning and tone. It works from a list of phrases, and fails on a word such as "trunk" or "not" that it can't account for. It would miss an insult or a description that's in neither its list nor the meaning. The pencil notes are only tested too.
 
 **Suspicion rises only when a statement conflicts with something that the reader knows.**
 
-- Proved: a sentence adds exactly one if it states the opposite of something that its reader already knew, and otherwise adds nothing. A giant's suspicion is the number of such sentences sent to it. It starts out knowing just how each animal is made, the week's weather and markets, and when and where it can come. It learns whatever is new in its own letters from Hare, and nothing else, and never unlearns anything.
+- Proved: a sentence adds exactly one if it states the opposite of something that its reader already knew, and otherwise adds nothing. A giant's suspicion is the number of such sentences sent to it. It starts out knowing just how each animal is made, the week's weather and markets, and when and where it can come. It learns whatever is new in the letters that Hare sends it, and nothing else, and never unlearns anything.
 - Proved from those: a sentence that means "I have a trunk" always raises a doubt. So does one that contradicts an earlier sentence which the same giant didn't doubt, unless one of the two contradicts itself.
 - Only tested: that no sentence in the tellings contradicts itself, that each mention of Elephant's trunk in his news does give Hare away, and that the giants never lie.
 
 **The tug of war needs both giants at the same rope at the same hour.**
 
-- Proved: this ending comes exactly when both have agreed to today, the same hour and the same rope, both are fit to pull, and neither has seen through the trick. If all that holds but the tempers, they become friends. The other four endings are proved as exactly, and a week is spotless just when no sentence was doubted. A giant agrees to a proposal exactly when it suits and, if it's a day, is still to come in the story. It never plans on anything that it refuses, or that wasn't proposed in its own letters. Its temper follows from the insults and kindnesses that it has read.
-- Only tested: that a plan is kept from one day to the next, or its day forgotten, when it should be.
+- Proved: this ending comes exactly when both have agreed to today, the same hour and the same rope, both are fit to pull, and neither has seen through the trick. If all that holds but the tempers, they become friends. The other four endings are proved as exactly, and a week is spotless just when no sentence was doubted. A giant agrees to a proposal exactly when it suits and, if it's a day, is still to come in the story. It never plans on anything that it refuses, or that Hare didn't propose to it. Its temper follows from the insults and kindnesses that it has read.
+- Only tested: that a plan is kept from one day to the next, or its day forgotten, when it should be, and that the answer which a giant is shown giving is the one that it gave.
+
+**Starting over always asks first.**
+
+- Proved: on any screen, Start over throws a week away only after a yes to a question about that telling. This rests on Stet's experimental model of pages.
+- Only tested: that nothing else empties a week.
 
 These are only tested too: saving, reordering and taking back, each telling's weather, refusals and patience, that each can be won with no suspicion, and all that the page shows, including that it shows the ending which the rules chose. rules/model.tests plays whole weeks against a plain model whose giants read the English.
 
@@ -51,7 +63,7 @@ These are only tested too: saving, reordering and taking back, each telling's we
 
 ## The code
 
-Under site/src, rules/ is the game, with no page in it, and tales/ has the letters and the epilogues. play.stet is the state, views/ are the screens, and art/ is the SVG. A save holds only the numbers of the clippings sent each day, and is replayed through the rules. So adding a sentence to a tale changes the weeks that people have saved in it, and tales/progress.tests keeps a saved win for each telling to notice that.
+Under site/src, rules/ is the game, with no page in it, and tales/ has the letters and the epilogues. play.stet is the state, views/ are the screens, and art/ is the SVG. A save holds only the numbers of the clippings sent each day, and is replayed through the rules. tales/progress.tests fails if an edit changes what those numbers stand for in any of a hundred weeks of each telling.
 
 rules/meaning.stet and rules/history.stet are only for claims. They and the two models in the tests say again what the code works out, on purpose, so don't merge them with it. A new sentence may need its phrase added to tales/english.tests.
 
