@@ -27,7 +27,9 @@ pub fn play_out(take tale: Tale, seed: u32) -> Game {
   while game.ending() is none {
     for id in reverse 0..game.mail.clippings.size {
       state = state *% 1664525 +% 1013904223
-      if (state >> 16) % 5 == 0 { game.paste(id) catch _ { continue } }
+      if (state >> 16) % 5 == 0 {
+        game.paste(id) catch _ { continue }
+      }
     }
 
     game.post()
