@@ -14,9 +14,7 @@ It's written in Stet, whose pages are experimental. It has been tried only in Ch
 ## Questions for the owner
 
 - **Should Take back be undoable?** It drops the later day's letters without asking, so a double click on it loses a posted day. It could keep them for a Redo.
-- **Will the tales be edited once people have saves?** A save holds only the numbers of its clippings, so adding a sentence changes saved weeks without a word. A test notices, but nothing migrates them. Saving the words too would allow that.
 - **Should the page say when a save can't be read?** It starts all three tellings afresh, with no endings found, and says nothing. This takes a save that was edited by hand or written by another version.
-- **Should a giant be bound by its own proposal?** Hippo can write "Make it Thursday", and still won't come until Hare has sent her a day.
 
 ## The rules that it keeps
 
@@ -56,14 +54,22 @@ These are only tested too: saving, reordering and taking back, each telling's we
 - Hare's stationery has its heading printed on it, and is signed with a paw.
 - A sentence that raises a doubt still counts for whatever else it says. Three doubts expose Hare, or two in the last telling.
 - A proposal that doesn't suit, or a day that has gone by, is turned down without suspicion.
+- A giant isn't bound by its own proposal. It agrees only to what Hare sends it, so Hippo can write "Make it Thursday" and still have no day.
 - A giant believes anything new that Hare says, so Hare can be caught contradicting an earlier letter.
 - A giant knows which days, hours and ropes suit it, so telling it otherwise raises a doubt.
 - Letters are read at night, so the earliest meeting is the next day. A giant forgets an agreed day if it comes before the hour and the rope are settled.
 - If a giant sets out and doesn't meet the other, the story ends. If both grow fully fond of Hare, they come to tea.
 
+## On the desk
+
+- The hole that a sent sentence leaves shows its words, faintly, and the day on which it was sent.
+- A window that shows one giant at a time keeps both giants' agreed day, hour and rope in view as the letters scroll.
+
 ## The code
 
-Under site/src, rules/ is the game, with no page in it, and tales/ has the letters and the epilogues. play.stet is the state, views/ are the screens, and art/ is the SVG. A save holds only the numbers of the clippings sent each day, and is replayed through the rules. tales/progress.tests fails if an edit changes what those numbers stand for in any of a hundred weeks of each telling.
+Under site/src, rules/ is the game, with no page in it, and tales/ has the letters and the epilogues. play.stet is the state, views/ are the screens, and art/ is the SVG. A save holds only the numbers of the clippings sent each day, and is replayed through the rules.
+
+**The letters of these three tellings are fixed,** so saves need no migration. New letters belong in new tellings. tales/progress.tests fails if an edit changes what those numbers stand for in any of a hundred weeks of each telling.
 
 rules/meaning.stet and rules/history.stet are only for claims. They and the two models in the tests say again what the code works out, on purpose, so don't merge them with it. A new sentence may need its phrase added to tales/english.tests.
 

@@ -36,7 +36,7 @@ fn numbering(telling: Telling) -> Text {
 }
 
 // Adding, removing or moving a sentence fails this, and so does a rule that changes an answer. Any
-// of those alters the weeks that people have saved. Only a rewording is safe to just copy in here.
+// of those alters the weeks that people have saved, so new letters belong in new tellings.
 test "a saved number still stands for the same sentence" {
   expect Telling.all.map(numbering) == ["7fd6db98", "2a42d134", "ba90c5e3"]
 }
