@@ -27,3 +27,11 @@ pub const almost_won: List<List<Text>> = [
   ["all ears", "Dawn suits", "foolish", "settle this"],
   ["See you at the ford", "Thursday", "in my sleep", "at dawn precisely", "weeds"],
 ]
+
+// Grandmother's Wednesday, with the clipping that wins pasted and not yet posted.
+pub fn open_wednesday() -> BrowserTab {
+  tab = open_telling("grandmother")
+  play_days(tab, almost_won)
+  cut(tab, ["over with tomorrow"])
+  tab
+}
