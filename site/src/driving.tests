@@ -1,7 +1,17 @@
 // Helpers for tests that play through the page.
 import test_tabs { BrowserTab, css, open_tab }
 
+pub const save_key = "hare-handles-the-mail"
+
 pub fn open_telling(name: Str) -> BrowserTab { open_tab("/?telling={name}") }
+
+pub fn open_save(name: Str, save: Str) -> BrowserTab {
+  tab = open_tab("/")
+  tab.store(:local, save_key, save)
+  tab.visit("/?telling={name}")
+  tab.reload()
+  tab
+}
 
 // Cuts out the one uncut sentence that has each of these phrases.
 pub fn cut(tab: BrowserTab, phrases: [Str]) {

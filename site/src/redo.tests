@@ -1,5 +1,11 @@
+import json
 import test_tabs { BrowserTab, css, wait }
-import ./driving { open_wednesday, post }
+import ./driving { open_save, open_wednesday, post }
+import ./rules/playing { play_out }
+import ./rules/week { Week }
+import ./rules/world { day_name, monday }
+import ./tales/progress { Progress }
+import ./tales/tellings { Telling }
 
 with test_tabs
 
@@ -39,4 +45,34 @@ test "two days that a double click took back can be redone, after a reload" {
   wait(1s)
   tab.click("Redo Wednesday")
   expect tab.screen() == ending
+}
+
+test "every screen that Take back leaves can be had again, in any week" (
+  telling: Telling,
+  seed: u32,
+  stops_early: Bool,
+) {
+  set_time_limit(2m)
+  game = play_out(telling.tale(), seed)
+  var days = List.filled_by(game.today - monday, i => {
+    game.mail.pastes.filter(paste => paste.date == monday + i).map(paste => paste.clipping)
+  })
+
+  draft = if stops_early { days.pop() else panic("a day was played") } else { [] }
+  var progress = Progress {}
+  progress.weeks[telling] = Week { posted: days, draft }
+  tab = open_save(telling.name, json.encode(progress))
+  var left = List<Text>()
+  for day in reverse monday..monday + days.size {
+    left.push(tab.screen())
+    tab.click("Take back {day_name(day)}")
+    wait(1s)
+  }
+
+  tab.reload()
+  for i, screen in left.reversed() {
+    tab.click("Redo {day_name(monday + i)}")
+    wait(1s)
+    expect tab.screen() == screen
+  }
 }
