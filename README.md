@@ -2,7 +2,7 @@
 
 A puzzle of scissors and paste. Hare has challenged Elephant and Hippo to a tug of war and can't write a word, so you answer each giant with sentences cut from the other's letters. "I", "you", "here" and "tomorrow" change their meaning on the way. There are three tellings of the tale, each harder than the last, and six endings.
 
-Choose a sentence to cut it out, read the pencil notes under it, and post the day's letters. Get both giants cross, and to the same rope at the same hour. You can take back any day, and your progress is kept in the browser.
+Choose a sentence to cut it out, read the pencil notes under it, and post the day's letters. Get both giants cross, and to the same rope at the same hour. You can take back any day and redo it, and your progress is kept in the browser.
 
     stet run --watch    # serves it at http://127.0.0.1:8080, with Node 22.15 or later
     stet prove          # proves the claims
@@ -13,7 +13,6 @@ It's written in Stet, whose pages are experimental. It has been tried only in Ch
 
 ## Questions for the owner
 
-- **Should Take back be undoable?** It drops the later day's letters without asking, so a double click on it loses a posted day. It could keep them for a Redo.
 - **Should the page say when a save can't be read?** It starts all three tellings afresh, with no endings found, and says nothing. This takes a save that was edited by hand or written by another version.
 
 ## The rules that it keeps
@@ -60,6 +59,13 @@ These are only tested too: saving, reordering and taking back, each telling's we
 - Letters are read at night, so the earliest meeting is the next day. A giant forgets an agreed day if it comes before the hour and the rope are settled.
 - If a giant sets out and doesn't meet the other, the story ends. If both grow fully fond of Hare, they come to tea.
 
+## Take back and Redo
+
+- Take back keeps what it takes. Redo undoes the latest one: the week is exactly as it was, with the next day's clippings pasted or with its ending, and no reading is shown.
+- Redo is offered just when a day is kept, and each of today's letters holds the same clippings, in the same order, as when that day was taken back. Posting those letters does the same, and shows the reading.
+- Posting different letters, or starting over, drops all that's kept for that telling. Nothing else does.
+- What's kept is saved, and each telling has its own. It counts for nothing in the game, or on the cover.
+
 ## On the desk
 
 - The hole that a sent sentence leaves shows its words, faintly, and the day on which it was sent.
@@ -73,4 +79,4 @@ Under site/src, rules/ is the game, with no page in it, and tales/ has the lette
 
 rules/meaning.stet and rules/history.stet are only for claims. They and the two models in the tests say again what the code works out, on purpose, so don't merge them with it. A new sentence may need its phrase added to tales/english.tests.
 
-The page uses Stet's look, icons, dialog, tabs, toasts and extra/sortable. It leaves out extra/undo, since a saved week is already its own history, and tooltips, since a word's new meaning has to stay in view, on a phone too. What a giant knows is a few short lists, so there's no data table.
+The page uses Stet's look, icons, dialog, tabs, toasts and extra/sortable. It leaves out extra/undo, whose history isn't saved and couldn't outlast a stray cut, and tooltips, since a word's new meaning has to stay in view, on a phone too. What a giant knows is a few short lists, so there's no data table.

@@ -15,6 +15,7 @@ pub live progress = @saved.value
 pub live chosen = Telling.from_name(router.query("telling") else "")
 pub live telling = @chosen else Telling.grandmother
 pub live game = @progress.week(@telling).replay(@telling.tale())
+pub live can_redo = @progress.week(@telling).can_redo(@telling.tale())
 
 // The night whose letters the player is watching the giants read.
 pub var reading: Day? = none
@@ -59,6 +60,11 @@ pub fn post() {
 pub fn take_back() {
   open = @telling
   @saved.change(it => it.week_to_change(open).take_back(open.tale()))
+}
+
+pub fn redo() {
+  open = @telling
+  @saved.change(it => it.redo(open))
 }
 
 pub fn start_over() {

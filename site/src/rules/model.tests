@@ -188,6 +188,14 @@ fn next_morning(before: Morning, edit book: Phrasebook, game: Game, telling: Tel
   after
 }
 
+// Whether two drafts make the same letter to each giant.
+fn are_same_letters(game: Game, a: [Size], b: [Size]) -> Bool {
+  Giant.all.all(giant => {
+    a.filter(id => game.mail.clippings[id].author == giant)
+      == b.filter(id => game.mail.clippings[id].author == giant)
+  })
+}
+
 type Move = snip(Size) | put_back(Size) | move_to_front(Size) | post | take_back
 
 // Makes the moves in a saved week and in the model, and compares them after each.
@@ -200,6 +208,9 @@ fn play_both(edit book: Phrasebook, telling: Telling, moves: [Move]) -> Ending? 
   })
 
   var now = Morning { today: monday, minds, sent: [], draft: [] }
+
+  // For each Take back, the morning that it went to and the one that it left.
+  var undone = List<(Morning, Morning)>(), can_redo = false
   for move in moves {
     // The page has no desk once the story is over.
     if ending_of(now, telling) is not none and move != :take_back { continue }
@@ -222,18 +233,30 @@ fn play_both(edit book: Phrasebook, telling: Telling, moves: [Move]) -> Ending? 
         week.reorder(id, now.draft[0])
         now.draft = [id] + now.draft.filter(other => other != id)
       }
+      :post if can_redo => {
+        week.post(tale)
+        (yesterday, today) = undone.pop() else panic("a day is kept")
+        earlier.push(yesterday)
+        now = today
+      }
       :post => {
         week.post(tale)
+        undone.clear()
         earlier.push(now)
         now = next_morning(now, edit book, week.replay(tale), telling)
       }
       :take_back => {
         week.take_back(tale)
-        if earlier.pop() is some(yesterday) { now = yesterday }
+        if earlier.pop() is some(yesterday) {
+          undone.push((yesterday, now))
+          now = yesterday
+        }
       }
     }
 
     game = week.replay(tale)
+    can_redo = undone.last() is some((was, _)) and are_same_letters(game, was.draft, now.draft)
+    expect week.can_redo(tale) == can_redo and week.kept.size == undone.size
     expect (game.today, game.ending()) == (now.today, ending_of(now, telling))
     expect game.mail.pastes.map(paste => paste.clipping) == now.sent + now.draft
     for i, giant in Giant.all {
@@ -291,4 +314,23 @@ test "any week agrees with the model" (telling: Telling, seed: u32, guided_days:
   days = winning_week(telling).posted
   moves = stray_from(days[..Int(guided_days) % days.size], edit rng, 0.5)
   _ = play_both(edit book, telling, moves + [:take_back, :take_back])
+}
+
+test "going back and forth through a won week agrees with the model" (telling: Telling, seed: u32) {
+  var book = Phrasebook {}, rng = random.new(seed)
+  days = winning_week(telling).posted
+  var moves = stray_from(days, edit rng, 0.0)
+  for _ in 0..20 {
+    ids = days[rng.below(days.size)]
+    (id, stray) = (ids[rng.below(ids.size)], Size(rng.below(16)))
+    moves += match rng.below(8) {
+      0..=2 => [:take_back]
+      3..=4 => [:post]
+      5 => [:move_to_front(id)]
+      6 => [:put_back(id), :snip(id)]
+      else => [:snip(stray), :take_back, :post, :put_back(stray)]
+    }
+  }
+
+  _ = play_both(edit book, telling, moves)
 }

@@ -2,22 +2,35 @@
 // so a saved week can't break a rule, whoever has edited it.
 import json { Json }
 import ./game { Game }
-import ./mailbag { ClippingId }
+import ./mailbag { ClippingId, Paste }
 import ./tale { Tale }
-import ./world
+import ./world { Giant }
 
-// `posted` has the clippings that were sent on each day, and `draft` has today's.
-pub data Week { posted: List<List<ClippingId>> = [], draft: List<ClippingId> = [] }
+// A day that was taken back: what had been sent on it, and what was pasted on the day after.
+pub data KeptDay { sent: List<ClippingId>, next_draft: List<ClippingId> }
+pub KeptDay is Json
+
+// `posted` has the clippings that were sent on each day, and `draft` has today's. `kept` is for
+// Redo, and ends with the day that was taken back last.
+pub data Week {
+  posted: List<List<ClippingId>> = [],
+  draft: List<ClippingId> = [],
+  kept: List<KeptDay> = [],
+}
+
 pub Week is Json
 
-pub fn Week.replay(self, tale: Tale) -> Game {
+// What's kept counts for nothing in the game.
+pub fn Week.replay(self, tale: Tale) -> Game { play(tale, @posted, @draft) }
+
+fn play(tale: Tale, posted: [List<ClippingId>], draft: [ClippingId]) -> Game {
   var game = Game(tale)
-  for ids in @posted {
+  for ids in posted {
     paste_all(edit game, ids)
     game.post()
   }
 
-  paste_all(edit game, @draft)
+  paste_all(edit game, draft)
   game
 }
 
@@ -30,10 +43,11 @@ fn paste_all(edit game: Game, ids: [ClippingId]) {
 }
 
 // The moves that led to this game, without any that were refused.
-fn Week.of(game: Game) -> Week {
+fn Week.of(game: Game, take kept: List<KeptDay> = []) -> Week {
   Week {
     posted: List.filled_by(game.today - world.monday, i => pasted_on(game, world.monday + i)),
     draft: pasted_on(game, game.today),
+    kept,
   }
 }
 
@@ -43,8 +57,9 @@ fn pasted_on(game: Game, date: Int) -> List<ClippingId> {
 
 pub fn Week.snip(edit self, tale: Tale, id: ClippingId) {
   var game = @replay(tale)
+  if game.ending() is not none { return }
   game.paste(id)
-  self = Week.of(game)
+  self = Week.of(game, kept: @kept)
 }
 
 pub fn Week.put_back(edit self, id: ClippingId) { @draft.retain(other => other != id) }
@@ -55,7 +70,15 @@ pub fn Week.reorder(edit self, id: ClippingId, before: ClippingId?) {
   @draft.insert(@draft.find_where(other => before == other) else @draft.size, id)
 }
 
+// Posting the letters that were taken back is a Redo. Any others drop all that was kept.
 pub fn Week.post(edit self, tale: Tale) {
+  if @can_redo(tale) {
+    day = @kept.pop() else panic("a day is kept")
+    @posted.push(day.sent)
+    @draft = day.next_draft
+    return
+  }
+
   var game = @replay(tale)
   game.post()
   self = Week.of(game)
@@ -63,6 +86,18 @@ pub fn Week.post(edit self, tale: Tale) {
 
 // Goes back to the day before, with its letters pasted and not yet sent.
 pub fn Week.take_back(edit self, tale: Tale) {
-  self = Week.of(@replay(tale))
-  @draft = @posted.pop() else return
+  self = Week.of(@replay(tale), kept: @kept)
+  sent = @posted.pop() else return
+  @kept.push(KeptDay { sent, next_draft: @draft })
+  @draft = sent
+}
+
+// The letters are compared one by one, since it doesn't matter which giant's was pasted first.
+pub fn Week.can_redo(self, tale: Tale) -> Bool {
+  day = @kept.last() else return false
+  todays_letters(play(tale, @posted, @draft)) == todays_letters(play(tale, @posted, day.sent))
+}
+
+fn todays_letters(game: Game) -> List<List<Paste>> {
+  Giant.all.map(giant => game.mail.letter_to(giant, game.today))
 }

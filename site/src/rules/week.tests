@@ -4,16 +4,17 @@ import ./world { monday, tuesday }
 
 const first_tale = Telling.grandmother.tale()
 
-test "taking a day back brings its letters back, and forgets the next day's" {
+test "taking a day back brings its letters back, and keeps the next day's" {
   var week = Week {}
   for id in [1, 0, 6] { week.snip(first_tale, id) }
   week.post(first_tale)
   week.snip(first_tale, 2)
   expect week.replay(first_tale).hippo.suspicion() == 1
   week.take_back(first_tale)
-  expect week == Week { draft: [1, 0, 6] } and week.replay(first_tale).is_spotless()
+  taken_back = Week { draft: [1, 0, 6], kept: [KeptDay { sent: [1, 0, 6], next_draft: [2] }] }
+  expect week == taken_back and week.replay(first_tale).is_spotless()
   week.take_back(first_tale)
-  expect week == Week { draft: [1, 0, 6] } and week.replay(first_tale).today == monday
+  expect week == taken_back and week.replay(first_tale).today == monday
 }
 
 test "a damaged week loses only what the rules refuse" {
@@ -25,7 +26,38 @@ test "taking back leaves the ending, though the save has days after it" {
   var week = Week { posted: [[], [], [0], [1], [2]] }
   expect week.replay(first_tale).ending() == some(:forgotten)
   week.take_back(first_tale)
-  expect week == Week { posted: [[], []], draft: [0] }
+  expect week
+    == Week { posted: [[], []], draft: [0], kept: [KeptDay { sent: [0], next_draft: [] }] }
+}
+
+test "Redo minds the order within a letter, and not which letter was pasted first" {
+  before = Week { posted: [[4, 6, 0, 2]], draft: [1] }
+  var week = copy before
+  week.take_back(first_tale)
+  week.draft = [6, 4, 0, 2]
+  expect not week.can_redo(first_tale)
+  week.draft = [0, 4, 2, 6]
+  expect week.can_redo(first_tale)
+  week.post(first_tale)
+  expect week == before
+}
+
+test "a stray cut is kept with its day, and withdraws the next Redo until it's peeled off" {
+  var week = Week { posted: [[0], [2]], draft: [4] }
+  week.take_back(first_tale)
+  week.snip(first_tale, 4)
+  week.take_back(first_tale)
+  week.post(first_tale)
+  expect week.draft == [2, 4] and not week.can_redo(first_tale)
+  week.put_back(4)
+  week.post(first_tale)
+  expect week == Week { posted: [[0], [2]], draft: [4] }
+}
+
+test "a cut that comes after the ending, from a tab that hasn't heard of it, isn't saved" {
+  var week = Week { posted: [[], [], []] }
+  week.snip(first_tale, 0)
+  expect week == Week { posted: [[], [], []] }
 }
 
 test "a clipping moves before another, or to the end" {
@@ -56,6 +88,7 @@ test "any moves replay to the same week, and leave the giants' letters truthful"
   }
 
   game = week.replay(tale)
+  expect Week.of(game, kept: week.kept) == week
   expect Week.of(game).replay(tale).deliveries == game.deliveries
   for clipping in game.mail.clippings {
     knows = game.reader(clipping.author).knows

@@ -26,6 +26,10 @@ pub fn Progress.post(edit self, telling: Telling) {
   if not @found.has(finding) { @found.push(finding) }
 }
 
+pub fn Progress.redo(edit self, telling: Telling) {
+  if @week(telling).can_redo(telling.tale()) { @post(telling) }
+}
+
 pub fn Progress.has_found(self, ending: Ending) -> Bool {
   @found.any(finding => finding.ending == ending)
 }
@@ -36,5 +40,6 @@ pub fn Progress.best(self, telling: Telling) -> Result {
   wins = @found.filter(finding => finding.telling == telling and finding.ending == :tug_of_war)
   if wins.any(win => win.is_spotless) { return :spotless }
   if not wins.is_empty() { return :won }
-  if @week(telling) == Week {} { :unplayed } else { :begun }
+  week = @week(telling)
+  if week.posted.is_empty() and week.draft.is_empty() { :unplayed } else { :begun }
 }

@@ -60,6 +60,16 @@ test "an ending is found on the day that it comes, once, and only for its own te
   expect Telling.all.map(telling => progress.best(telling)) == [:unplayed, :spotless, :unplayed]
 }
 
+test "Redo does nothing once the letters differ, as when another tab has cut one" {
+  var progress = Progress {}
+  play(edit progress, :grandmother, [[0]])
+  progress.week_to_change(:grandmother).take_back(Telling.grandmother.tale())
+  progress.week_to_change(:grandmother).put_back(0)
+  before = copy progress
+  progress.redo(:grandmother)
+  expect progress == before and progress.best(:grandmother) == :unplayed
+}
+
 test "a spotless week that isn't a win earns no stamp" {
   var progress = Progress {}
   play(edit progress, :grandmother, [[], [], []])

@@ -54,8 +54,56 @@ footer {
 }
 
 .actions {
+  display: grid;
+  grid-template-columns: auto;
+  gap: 0.4rem;
+}
+
+/* Each button keeps its own place and width, so both halves of a double click land on the same one. */
+.actions:has(.on-desk) {
+  grid-template-columns: var(--step-width) var(--step-width) var(--post-width);
+  --step-width: 12rem;
+  --post-width: 13.5rem;
+}
+
+.redo { grid-column: 2 }
+.actions .primary { grid-column: -2 }
+
+.take-back, .redo {
+  gap: 0 0.3em;
+  padding-inline: 0.2rem;
+}
+
+.verb {
   display: flex;
-  gap: 0.5rem;
+  gap: 0.25rem;
+  align-items: center;
+}
+
+@media (width < 78rem) {
+  footer {
+    column-gap: 0.75rem;
+    padding-inline: 0.4rem;
+  }
+
+  .actions:has(.on-desk) {
+    --step-width: 5.6rem;
+    --post-width: minmax(0, 11.75rem);
+  }
+
+  .actions:has(.on-desk) button {
+    min-height: 2.4rem;
+    padding-block: 0;
+    font-size: 0.8rem;
+    line-height: 1.2;
+  }
+
+  .take-back, .redo { flex-direction: column }
+
+  .on-desk ~ .primary {
+    padding-inline: 0.4rem;
+    white-space: normal;
+  }
 }
 
 .reply-tabs { display: none }
@@ -101,6 +149,8 @@ footer {
   }
 
   .for-elephant, .for-hippo { position: static; min-height: 0 }
-  .which-day { display: none }
-  footer { padding-inline: 0.4rem }
+}
+
+@media (width < 23rem) {
+  .on-desk ~ .primary :global(svg) { display: none }
 }

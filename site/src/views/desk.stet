@@ -52,13 +52,15 @@ view PostBar() {
     <Calendar almanac={play.game.tale.almanac} today={today}/>
     <div class="actions">
       if today > world.monday {
-        <button
-          class="on-desk"
-          aria-label="Take back {day_name(today - 1)}"
-          on.click={play.take_back()}
-        >
-          <Icon name={icons.undo_2}/>
-          <span>"Take back" <span class="which-day">" {day_name(today - 1)}"</span></span>
+        <button class="on-desk take-back" on.click={play.take_back()}>
+          <span class="verb"><Icon name={icons.undo_2}/>"Take back"</span>
+          " {day_name(today - 1)}"
+        </button>
+      }
+      if play.can_redo {
+        <button class="on-desk redo" on.click={play.redo()}>
+          <span class="verb"><Icon name={icons.redo_2}/>"Redo"</span>
+          " {day_name(today)}"
         </button>
       }
       <button class="primary" on.click={play.post()}>
