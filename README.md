@@ -40,12 +40,17 @@ The proofs are about the game in site/src/rules, for any tale and any moves. The
 - Proved: this ending comes exactly when both have agreed to today, the same hour and the same rope, both are fit to pull, and neither has seen through the trick. If all that holds but the tempers, they become friends. The other four endings are proved as exactly, and a week is spotless just when no sentence was doubted. A giant agrees to a proposal exactly when it suits and, if it's a day, is still to come in the story. It never plans on anything that it refuses, or that Hare didn't propose to it. Its temper follows from the insults and kindnesses that it has read.
 - Only tested: that a plan is kept from one day to the next, or its day forgotten, when it should be, and that the answer which a giant is shown giving is the one that it gave.
 
+**Take back and then Redo leaves the week exactly as it was.**
+
+- Proved: straight after a Take back, a week can be redone, and that gives back its posted days, its pasted clippings and what was kept before, less any moves in a damaged save that the rules refused. Cutting, peeling off and reordering leave what's kept alone, and a post that isn't a Redo drops it.
+- Only tested: that a week which was played has no such refused moves, when Redo is offered once the letters have been touched, and that the buttons make these moves.
+
 **Starting over always asks first.**
 
 - Proved: on any screen, Start over throws a week away only after a yes to a question about that telling. This rests on Stet's experimental model of pages.
 - Only tested: that nothing else empties a week.
 
-These are only tested too: saving, reordering and taking back, each telling's weather, refusals and patience, that each can be won with no suspicion, and all that the page shows, including that it shows the ending which the rules chose. rules/model.tests plays whole weeks against a plain model whose giants read the English.
+These are only tested too: saving and reordering, each telling's weather, refusals and patience, that each can be won with no suspicion, and all that the page shows, including that it shows the ending which the rules chose. rules/model.tests plays whole weeks against a plain model whose giants read the English.
 
 ## Where the brief was silent
 

@@ -56,22 +56,32 @@ fn pasted_on(game: Game, date: Int) -> List<ClippingId> {
 }
 
 pub fn Week.snip(edit self, tale: Tale, id: ClippingId) {
+  claim @kept == old @kept
+
   var game = @replay(tale)
   if game.ending() is not none { return }
   game.paste(id)
   self = Week.of(game, kept: @kept)
 }
 
-pub fn Week.put_back(edit self, id: ClippingId) { @draft.retain(other => other != id) }
+pub fn Week.put_back(edit self, id: ClippingId) {
+  claim @kept == old @kept
+
+  @draft.retain(other => other != id)
+}
 
 // Moves one of today's clippings to just before another, or else to the end of its letter.
 pub fn Week.reorder(edit self, id: ClippingId, before: ClippingId?) {
+  claim @kept == old @kept
+
   _ = @draft.remove(@draft.find(id) else return)
   @draft.insert(@draft.find_where(other => before == other) else @draft.size, id)
 }
 
 // Posting the letters that were taken back is a Redo. Any others drop all that was kept.
 pub fn Week.post(edit self, tale: Tale) {
+  claim if old @can_redo(tale) { is_redone(old self, self) } else { @kept.is_empty() }
+
   if @can_redo(tale) {
     day = @kept.pop() else panic("a day is kept")
     @posted.push(day.sent)
@@ -86,14 +96,38 @@ pub fn Week.post(edit self, tale: Tale) {
 
 // Goes back to the day before, with its letters pasted and not yet sent.
 pub fn Week.take_back(edit self, tale: Tale) {
+  // Redo gives back the whole week, less any moves in a damaged save that the rules refused.
+  spec game = (old self).replay(tale)
+  claim if game.today > world.monday {
+    is_untouched(self) and is_redone(self, Week.of(game, kept: old @kept))
+  }
+
+  claim if game.today == world.monday { @kept == old @kept }
+
   self = Week.of(@replay(tale), kept: @kept)
   sent = @posted.pop() else return
   @kept.push(KeptDay { sent, next_draft: @draft })
   @draft = sent
 }
 
+// Nothing has been moved since the latest Take back.
+spec fn is_untouched(week: Week) -> Bool {
+  week.kept.last() is some(day) and week.draft == day.sent
+}
+
+// `later` is the one week that Redo makes of `earlier`.
+spec fn is_redone(earlier: Week, later: Week) -> Bool {
+  day = earlier.kept.last() else return false
+  later.posted == earlier.posted + [day.sent]
+    and later.draft == day.next_draft
+    and later.kept == earlier.kept[..earlier.kept.size - 1]
+}
+
 // The letters are compared one by one, since it doesn't matter which giant's was pasted first.
 pub fn Week.can_redo(self, tale: Tale) -> Bool {
+  claim if is_untouched(self) { result }
+  claim if result { not @kept.is_empty() }
+
   day = @kept.last() else return false
   todays_letters(play(tale, @posted, @draft)) == todays_letters(play(tale, @posted, day.sent))
 }
