@@ -1,5 +1,8 @@
+import json
 import test_tabs { BrowserTab, css, open_tab }
 import ./driving { cut, open_save, save_key }
+import ./tales/progress { Finding, Progress, winning_week }
+import ./tales/tellings { Telling }
 
 with test_tabs
 
@@ -24,4 +27,37 @@ test "a bad number costs only its own telling's week, and the page says so" {
   expect warnings(tab) == []
   tab.visit("/?telling=grandmother")
   expect tab.is_visible("The great tug of war") and tab.count(css(".medal")) == 1
+}
+
+// What a slip of the hand, or another program, might leave in a save.
+const slips: List<Text> = [
+  "", "-", "-1", "0.5", "1e99", "99999999999999999999", "null", "x", "é", ",", ":", "\"", "\\", "[",
+  "]", "\{", "}", "[]", "\{}",
+]
+
+test "whatever happens to one telling's text, the other weeks and the endings are saved again" (
+  damaged: Telling,
+  place: u8,
+  length: u8,
+  slip: u8,
+) {
+  whole = Progress {
+    weeks: Map.of(Telling.all, telling => (telling, winning_week(telling))),
+    found: Telling.all.map(telling => Finding { telling, ending: :tug_of_war, is_spotless: true }),
+  }
+
+  part = json.encode((damaged, whole.week(damaged)))
+  start = Int(place) % part.size
+  end = min(start + Int(length) % 4, part.size)
+  spoiled = "{part[..start]}{slips[Int(slip) % slips.size]}{part[end..]}"
+  save = json.encode(whole).replace(part, spoiled)
+  tab = open_save(damaged.name, save)
+  expect tab.stored(:local, save_key) == save
+  tab.click("Start over")
+  tab.click("Throw them away")
+  saved = json.decode<Progress>(tab.stored(:local, save_key) else panic("nothing was saved"))
+  expect saved.found == whole.found
+  for telling in Telling.all {
+    if telling != damaged { expect saved.week(telling) == whole.week(telling) }
+  }
 }
