@@ -11,10 +11,6 @@ Choose a sentence to cut it out, read the pencil notes under it, and post the da
 
 It's written in Stet, whose pages are experimental. It has been tried only in Chromium.
 
-## Questions for the owner
-
-- **Should the page say when a save can't be read?** It starts all three tellings afresh, with no endings found, and says nothing. This takes a save that was edited by hand or written by another version.
-
 ## The rules that it keeps
 
 The proofs are about the game in site/src/rules, for any tale and any moves. They begin at a sentence's meaning, which is written by hand beside its English, and apart from starting over they stop at the page. They say nothing of a call that panics, as it would if a count of days overflowed. No rule is left to a check at run time.
@@ -45,6 +41,11 @@ The proofs are about the game in site/src/rules, for any tale and any moves. The
 - Proved: straight after a Take back, a week can be redone, and that gives back its posted days, its pasted clippings and what was kept before, less any moves in a damaged save that the rules refused. Cutting, peeling off and reordering leave what's kept alone, and a post that isn't a Redo drops it.
 - Only tested: that a week which was played has no such refused moves, when Redo is offered once the letters have been touched, and that the buttons make these moves.
 
+**Damage to one telling's save never costs another's week, or a found ending. Every save that could be read before still opens as it did.**
+
+- Proved: a save that can be read whole is taken as it is, with nothing to report.
+- Only tested: all that's done with a damaged save, which is tried with a slip at every character, and that saves from before Redo can be read whole.
+
 **Starting over always asks first.**
 
 - Proved: on any screen, Start over throws a week away only after a yes to a question about that telling. This rests on Stet's experimental model of pages.
@@ -71,6 +72,13 @@ These are only tested too: saving and reordering, each telling's weather, refusa
 - Posting different letters, or starting over, drops all that's kept for that telling. Nothing else does.
 - What's kept is saved, and each telling has its own. It counts for nothing in the game, or on the cover.
 
+## A damaged save
+
+- Each telling's week that can be read is kept, and so is each found ending, even if the text as a whole is no longer JSON. If only what's kept for Redo is damaged, the week stays.
+- A notice says what was lost, with its telling where that's known, or that nothing could be read. It stays until it's dismissed.
+- Opening the page leaves the save untouched. The next move saves what was kept, and then the notice doesn't come back.
+- A number that only names no clipping is skipped without a notice, and so is a field with an unknown name.
+
 ## On the desk
 
 - The hole that a sent sentence leaves shows its words, faintly, and the day on which it was sent.
@@ -78,7 +86,7 @@ These are only tested too: saving and reordering, each telling's weather, refusa
 
 ## The code
 
-Under site/src, rules/ is the game, with no page in it, and tales/ has the letters and the epilogues. play.stet is the state, views/ are the screens, and art/ is the SVG. A save holds only the numbers of the clippings sent each day, and is replayed through the rules.
+Under site/src, rules/ is the game, with no page in it, and tales/ has the letters, the epilogues and the save. play.stet is the state, views/ are the screens, and art/ is the SVG. A save holds only the numbers of the clippings sent each day, and is replayed through the rules.
 
 **The letters of these three tellings are fixed,** so saves need no migration. New letters belong in new tellings. tales/progress.tests fails if an edit changes what those numbers stand for in any of a hundred weeks of each telling.
 

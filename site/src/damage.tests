@@ -29,6 +29,29 @@ test "a bad number costs only its own telling's week, and the page says so" {
   expect tab.is_visible("The great tug of war") and tab.count(css(".medal")) == 1
 }
 
+test "a save that can't be read at all says so, until that's dismissed" {
+  tab = open_save("grandmother", "not a save")
+  expect tab.is_visible("Post Monday’s letters")
+  expect warnings(tab) == ["Your save couldn’t be read, so everything starts afresh."]
+  tab.click("Dismiss")
+  expect warnings(tab) == [] and tab.stored(:local, save_key) == "not a save"
+}
+
+test "there's no notice with no save, or for a number that only names no clipping" {
+  expect warnings(open_tab("/")) == []
+  tab = open_save("grandmother", `{"weeks":[["grandmother",{"posted":[[999,2]]}]]}`)
+  expect warnings(tab) == [] and tab.texts(css(".of-hippo .agreed dd")) == ["the ford"]
+}
+
+test "damage that's done while the page is open is reported too, and outlasts the next move" {
+  tab = open_tab("/?telling=crocodile")
+  tab.store(:local, save_key, one_bad_number)
+  tab.click("Post Monday’s letters")
+  tab.click("On to Tuesday")
+  expect warnings(tab).size == 1
+  expect tab.stored(:local, "{save_key}.replaced") == one_bad_number
+}
+
 // What a slip of the hand, or another program, might leave in a save.
 const slips: List<Text> = [
   "", "-", "-1", "0.5", "1e99", "99999999999999999999", "null", "x", "é", ",", ":", "\"", "\\", "[",

@@ -7,15 +7,35 @@ import ./rules/mailbag { ClippingId }
 import ./rules/week { Week }
 import ./rules/world { Day }
 import ./tales/progress { Progress }
+import ./tales/salvage { Salvage }
 import ./tales/tellings { Telling }
 
-live saved = storage.slot("hare-handles-the-mail", Progress {}, on.outside_change: stop_reading())
+const save_key = "hare-handles-the-mail"
+
+live saved = storage.slot(
+  save_key,
+  Progress {},
+  from_text: text => Salvage.of(text).rescued(),
+  on.outside_change: hear_other_tab(),
+)
 
 pub live progress = @saved.value
 pub live chosen = Telling.from_name(router.query("telling") else "")
 pub live telling = @chosen else Telling.grandmother
 pub live game = @progress.week(@telling).replay(@telling.tale())
 pub live can_redo = @progress.week(@telling).can_redo(@telling.tale())
+
+// What was lost from a damaged save. A move saves over the damage, and leaves this to be read.
+pub var damage = find_damage()
+
+fn find_damage() -> Text? { Salvage.of(try Storage.get(:local, save_key)).report() }
+
+pub fn dismiss_damage() { @damage = none }
+
+fn hear_other_tab() {
+  if find_damage() is some(report) { @damage = report }
+  stop_reading()
+}
 
 // The night whose letters the player is watching the giants read.
 pub var reading: Day? = none

@@ -10,6 +10,7 @@ import ../tales/progress { Result }
 import ../tales/tellings { Telling }
 import ./clipping { Shifts, Strip }
 import ./help { Rules }
+import ./warnings { Warnings }
 
 const sample = Clipping {
   author: :elephant,
@@ -18,6 +19,7 @@ const sample = Clipping {
 }
 
 pub view Cover() {
+  <Warnings/>
   <main class="cover">
     <header>
       <h1>"Hare Handles the Mail"</h1>

@@ -39,6 +39,12 @@
   min-height: min(100%, 100dvh - var(--room-above) - var(--room-below));
 }
 
+/* A warning makes the bar taller, and could hide the foot of a reply that was held in place. */
+.desk:has(> footer :global([role])) :is(.for-elephant, .for-hippo) {
+  position: static;
+  align-self: start;
+}
+
 footer {
   position: sticky;
   bottom: 0;

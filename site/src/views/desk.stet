@@ -11,6 +11,7 @@ import ./letters { Letters }
 import ./reply { Reply }
 import ./standing { Standing }
 import ./toolbar { Toolbar }
+import ./warnings { Warnings }
 
 pub view Desk() {
   var writing_to = Giant.hippo
@@ -49,6 +50,7 @@ view PostBar() {
   today = play.game.today
 
   <footer>
+    <Warnings/>
     <Calendar almanac={play.game.tale.almanac} today={today}/>
     <div class="actions">
       if today > world.monday {

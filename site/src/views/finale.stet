@@ -5,10 +5,12 @@ import ../play
 import ../rules/ending { Ending }
 import ../rules/world { day_name }
 import ../tales/epilogue
+import ./warnings { Warnings }
 
 pub view Finale(ending: Ending) {
   is_won = ending == :tug_of_war
 
+  <Warnings/>
   <main class="finale">
     <Tableau game={play.game} ending={ending}/>
     <article>

@@ -1,0 +1,143 @@
+// Reads a save. If it's damaged, each week and each found ending is read by itself.
+import json { Json, Node }
+import ../rules/mailbag { ClippingId }
+import ../rules/week { Week }
+import ./progress { Finding, Progress }
+import ./tellings { Telling }
+
+// A loss names its telling if that much could be read.
+pub type Loss = week(Telling?) | kept_days(Telling) | finding(Telling?) | unknown
+
+pub data Salvage { progress: Progress = Progress {}, losses: Set<Loss> = Set() }
+
+pub fn Salvage.of(text: Str) -> Salvage {
+  // A save that can be read whole is opened as it is, with nothing to report.
+  claim if json.try_decode<Progress>(text) is some(whole) {
+    result.progress == whole and result.losses.is_empty()
+  }
+
+  if json.try_decode<Progress>(text) is some(progress) { return Salvage { progress } }
+  var salvage = Salvage {}
+  if json.parse_object(text) is some(save) {
+    salvage.read_parts(save.root())
+  } else {
+    salvage.search(text)
+  }
+
+  salvage
+}
+
+// This is none if nothing at all could be read.
+pub fn Salvage.rescued(self) -> Progress? {
+  if @progress == Progress {} and not @losses.is_empty() { none } else { @progress }
+}
+
+fn Salvage.read_parts(edit self, save: Node) {
+  for entry in parts_of(save.at("weeks")) {
+    @keep_week(telling_in(entry.item(0)), entry.item(1).json())
+  }
+
+  for entry in parts_of(save.at("found")) {
+    @keep_finding(telling_in(entry.at("telling")), entry.json())
+  }
+}
+
+// A list's items. Anything else that stands in a list's place is tried as its one item.
+fn parts_of(list: Node) -> List<Node> {
+  if list.as_list() is some(items) { return items.list() }
+  if list.has_value() { [list] } else { [] }
+}
+
+fn telling_in(name: Node) -> Telling? { Telling.from_name(try name.as_text()) }
+
+// One stray comma stops the whole text from being JSON. Its parts can still be found by their
+// tellings' names, as in `["crocodile",{…}]` and `{"telling":"crocodile",…}`, though there's no
+// knowing what else it held.
+fn Salvage.search(edit self, text: Str) {
+  for telling in Telling.all {
+    pieces = text.split_text(json.quote(telling.name))
+    for i in 1..pieces.size {
+      (before, after) = (pieces[i - 1], pieces[i])
+      if before.trim_end().ends_with(":") {
+        fields = before.cut_last('{').1 else ""
+        @keep_finding(telling, first_object("\{{fields}{json.quote(telling.name)}{after}"))
+      } else {
+        @keep_week(telling, first_object(after.trim_start().trim_prefix(",")))
+      }
+    }
+  }
+
+  @losses.add(:unknown)
+}
+
+// The text as far as the brace that closes its first, or all of it if none does.
+fn first_object(text: Str) -> Str {
+  var depth = 0
+  for i, byte in text.bytes {
+    if byte == '{' { depth += 1 }
+    if byte == '}' {
+      depth -= 1
+      if depth == 0 { return text.first_bytes(i + 1) }
+    }
+  }
+
+  text
+}
+
+// A week doesn't need what's kept for Redo.
+data Played is Json { posted: List<List<ClippingId>> = [], draft: List<ClippingId> = [] }
+
+fn Salvage.keep_week(edit self, named: Telling?, text: Str) {
+  if named is some(telling) and not @progress.weeks.has(telling) {
+    if json.try_decode<Week>(text) is some(week) {
+      @progress.weeks[telling] = week
+      return
+    }
+
+    if json.try_decode<Played>(text) is some(played) {
+      @progress.weeks[telling] = Week { posted: played.posted, draft: played.draft }
+      @losses.add(:kept_days(telling))
+      return
+    }
+  }
+
+  @losses.add(:week(named))
+}
+
+fn Salvage.keep_finding(edit self, named: Telling?, text: Str) {
+  if json.try_decode<Finding>(text) is some(finding) {
+    @progress.found.push(finding)
+  } else {
+    @losses.add(:finding(named))
+  }
+}
+
+// What to tell the player, if anything was lost.
+pub fn Salvage.report(self) -> Text? {
+  if @losses.is_empty() { return none }
+  is_all_lost = @rescued() is none
+  var report = if is_all_lost {
+    "Your save couldn’t be read, so everything starts afresh."
+  } else {
+    "Part of your save couldn’t be read."
+  }
+
+  lost = @losses.keys().filter_map(describe)
+  if not lost.is_empty() { report.add(" Lost: {lost.join("; ")}.") }
+  if @losses.has(:unknown) and not is_all_lost {
+    report.add(" Only what could be made out has been kept.")
+  }
+
+  report
+}
+
+fn describe(loss: Loss) -> Text? {
+  match loss {
+    :week(some(telling)) => "your week in “{telling.tale().title}”"
+    :week(none) => "at least one telling’s week"
+    :kept_days(telling) => "the days kept for Redo in “{telling.tale().title}”"
+    :finding(some(telling)) => "at least one ending that you had found in “{telling.tale().title}”"
+    :finding(none) => "at least one ending that you had found"
+    :unknown => none
+  }
+}

@@ -1,0 +1,139 @@
+import ../rules/week { KeptDay }
+import ./progress { winning_week }
+
+const monday_posted = `{"posted":[[0]]}`
+const tea = `{"telling":"tortoise","ending":"tea","is_spotless":false}`
+
+// The tellings whose weeks were kept, how many findings were, and what the player is told.
+fn outcome(text: Str) -> (List<Telling>, Int, Text?) {
+  salvage = Salvage.of(text)
+  (salvage.progress.weeks.keys(), salvage.progress.found.size, salvage.report())
+}
+
+fn with_week(entry: Str) -> Text {
+  "\{\"weeks\":[{entry},[\"grandmother\",{monday_posted}]],\"found\":[{tea}]}"
+}
+
+fn with_found(found: Str) -> Text {
+  "\{\"found\":{found},\"weeks\":[[\"grandmother\",{monday_posted}]]}"
+}
+
+fn partly(lost: Str) -> Text? { "Part of your save couldn’t be read. Lost: {lost}" }
+
+test "a save that could always be read has nothing to report" {
+  text = each(
+    "\{}",
+    `{"weeks":null,"found":null,"later":1}`,
+    with_week(`["crocodile",{"posted":[[999,0,0]],"draft":[1.0]}]`),
+  )
+
+  expect Salvage.of(text).report() is none
+  expect Salvage.of(text).rescued() == json.decode<Progress>(text)
+}
+
+test "a week that can't be read is named, if its name can be" {
+  week = each(`{"posted":[[-1]]}`, `{"draft":["3"]}`, "null", "7")
+  expect outcome(with_week("[\"crocodile\",{week}]"))
+    == ([:grandmother], 1, partly("your week in “Your Place or Mine”."))
+  entry = each(`["hyena",{}]`, "7", "[]", "null")
+  expect outcome(with_week(entry)) == ([:grandmother], 1, partly("at least one telling’s week."))
+}
+
+test "a found ending that can't be read costs no other" {
+  expect outcome(with_found("[{tea.replace("tea", "coffee")},{tea}]"))
+    == (
+      [:grandmother],
+      1,
+      partly("at least one ending that you had found in “Weather Permitting”."),
+    )
+  expect outcome(with_found("[7,{tea}]"))
+    == ([:grandmother], 1, partly("at least one ending that you had found."))
+  expect outcome(with_found("7"))
+    == ([:grandmother], 0, partly("at least one ending that you had found."))
+}
+
+test "damage to what's kept for Redo leaves the week itself" {
+  text = with_week(`["crocodile",{"posted":[[7]],"draft":[0],"kept":[{"sent":[-1]}]}]`)
+  expect Salvage.of(text).progress.week(:crocodile) == Week { posted: [[7]], draft: [0] }
+  expect Salvage.of(text).report() == partly("the days kept for Redo in “Your Place or Mine”.")
+}
+
+test "every loss is listed, once" {
+  expect outcome(`{"weeks":[["crocodile",1],["tortoise",{}],["grandmother",1]],"found":[1,2]}`).2
+    == partly(
+      "your week in “Your Place or Mine”; your week in “A Length of Rope”; at least one ending that you had found."
+    )
+}
+
+test "text that's no longer JSON is searched, however it's spaced" {
+  text = json.pretty(with_week(`["crocodile",{"draft":[12345]}]`)).replace("12345", "1,,2")
+  expect outcome(text)
+    == (
+      [:grandmother],
+      1,
+      partly("your week in “Your Place or Mine”. Only what could be made out has been kept."),
+    )
+}
+
+test "if nothing can be read, that's what is said" {
+  all_lost = "Your save couldn’t be read, so everything starts afresh."
+  text = each("not a save", "", "null", "[]", "\{")
+  expect Salvage.of(text).rescued() is none and Salvage.of(text).report() == all_lost
+  expect Salvage.of(`{"weeks":[["crocodile",{"posted":[[-1]]}]]}`).report()
+    == "{all_lost} Lost: your week in “Your Place or Mine”."
+}
+
+fn full_save() -> Progress {
+  kept: List<KeptDay> = [KeptDay { sent: [1], next_draft: [2] }]
+  Progress {
+    weeks: Map.of(Telling.all, telling => (telling, Week { ..winning_week(telling), kept })),
+    found: Telling.all.map(telling => Finding { telling, ending: :tea, is_spotless: false }),
+  }
+}
+
+// Expects every week and finding to be kept, unless its own text overlaps `start..end`.
+fn expect_rest_kept(whole: Progress, start: Int, end: Int, slip: Str) {
+  text = json.encode(whole)
+  damaged = "{text[..start]}{slip}{text[end..]}"
+
+  // A slip in the name of a field leaves a save that has always been read, without that field.
+  if json.try_decode<Progress>(damaged) is not none and is_in_a_name(text, start, end) { return }
+  kept = Salvage.of(damaged).progress
+  for telling, week in whole.weeks {
+    if is_clear(text, json.encode((telling, week)), start, end) {
+      expect kept.week(telling) == week
+    }
+  }
+
+  for finding in whole.found {
+    if is_clear(text, json.encode(finding), start, end) { expect kept.found.has(finding) }
+  }
+}
+
+fn is_clear(text: Str, part: Str, start: Int, end: Int) -> Bool {
+  at = text.find_bytes(part) else panic("it's part of the save")
+  end <= at or at + part.size <= start
+}
+
+fn is_in_a_name(text: Str, start: Int, end: Int) -> Bool {
+  not is_clear(text, `"weeks"`, start, end) or not is_clear(text, `"found"`, start, end)
+}
+
+test "a slip at any place in a save costs only the part that it's in" {
+  set_time_limit(2m)
+  whole = full_save()
+  slip = each("", "-", "x", ",", ":", "\"", "[", "]", "\{", "}")
+  for at in 0..json.encode(whole).size {
+    expect_rest_kept(whole, at, at, slip)
+    expect_rest_kept(whole, at, at + 1, slip)
+  }
+}
+
+test "a save that's cut short keeps all that came before the cut" {
+  whole = full_save()
+  size = json.encode(whole).size
+  for at in 0..size {
+    expect_rest_kept(whole, at, size, "")
+    expect Salvage.of(json.encode(whole)[..at]).report() is not none
+  }
+}
