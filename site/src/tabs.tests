@@ -1,5 +1,9 @@
+import json
 import test_tabs { css }
-import ./driving { cut, open_telling, play_days }
+import ./driving { cut, open_save, open_telling, play_days, save_key }
+import ./rules/week { KeptDay, Week }
+import ./tales/progress { Progress }
+import ./tales/tellings { Telling }
 
 with test_tabs
 
@@ -17,4 +21,43 @@ test "a reading stays open while another tab plays on, until its day is taken ba
   expect watching.count(css(".night")) == 0
   other.click("Redo Monday")
   expect watching.count(css(".night")) == 0 and watching.is_visible("Post Tuesday’s letters")
+}
+
+fn save_of(weeks: [(Telling, Week)]) -> Text {
+  json.encode(Progress { weeks: Map.of(weeks, entry => entry) })
+}
+
+// In Grandmother's telling, 0 and 2 go to Hippo and 4 to Elephant. 999 names nothing.
+const watched = Week { posted: [[0, 4, 2], [1]] }
+
+// What another tab might make of that week, and whether the same letters were sent on each day.
+const changes: List<(Week, Bool)> = [
+  (Week { ..watched, draft: [3] }, true),
+  (Week { ..watched, kept: [KeptDay { sent: [3], next_draft: [] }] }, true),
+  (Week { posted: [[4, 0, 2], [1]] }, true),
+  (Week { posted: [[0, 4, 2, 999], [1]] }, true),
+  (Week { posted: [[2, 4, 0], [1]] }, false),
+  (Week { posted: [[0, 2], [1]] }, false),
+  (Week { posted: [[0, 4, 2], [3]] }, false),
+  (Week { posted: [[0, 4], [2, 1]] }, false),
+  (Week { posted: [[0, 4, 2], [1], []] }, false),
+  (Week { posted: [[0, 4, 2]], draft: [1] }, false),
+  (Week {}, false),
+]
+
+test "another tab closes a reading just when it changes what was sent in that telling" {
+  (week, sent_the_same) = changes[each(0..changes.size)]
+  tab = open_save("grandmother", save_of([(:grandmother, watched), (:crocodile, watched)]))
+  tab.click("See how it was read: You are a very foolish animal.")
+  tab.store(:local, save_key, save_of([(:grandmother, watched), (:crocodile, week)]))
+  expect tab.texts(css(".night h2")) == ["Monday night"]
+  tab.store(:local, save_key, save_of([(:grandmother, week), (:crocodile, week)]))
+  expect tab.is_visible(css(".night")) == sent_the_same
+}
+
+test "a post shows its reading, though it's the first that this tab hears of another's move" {
+  tab = open_telling("grandmother")
+  tab.store(:local, save_key, save_of([(:crocodile, watched)]), is_heard: false)
+  tab.click("Post Monday’s letters")
+  expect tab.texts(css(".night h2")) == ["Monday night"]
 }
