@@ -82,6 +82,7 @@ These are only tested too: saving and reordering, each telling's weather, refusa
 ## On the desk
 
 - The hole that a sent sentence leaves shows its words, faintly, and the day on which it was sent.
+- Another tab closes a reading only by changing which days are posted in that telling, or what was sent on them.
 - A window that shows one giant at a time keeps both giants' agreed day, hour and rope in view as the letters scroll.
 
 ## The code

@@ -3,6 +3,7 @@ import router
 import storage
 import widgets/dialog
 import widgets/toasts
+import ./rules/game { Letters }
 import ./rules/mailbag { ClippingId }
 import ./rules/week { Week }
 import ./rules/world { Day }
@@ -32,17 +33,22 @@ fn find_damage() -> Text? { Salvage.of(try Storage.get(:local, save_key)).report
 
 pub fn dismiss_damage() { @damage = none }
 
-fn hear_other_tab() {
-  if find_damage() is some(report) { @damage = report }
-  stop_reading()
-}
-
 // The night whose letters the player is watching the giants read.
 pub var reading: Day? = none
 
-pub fn start_reading(night: Day) { @reading = night }
+var sent_when_reading_began: List<Letters> = []
+
+pub fn start_reading(night: Day) {
+  @reading = night
+  @sent_when_reading_began = @game.letters_sent()
+}
 
 pub fn stop_reading() { @reading = none }
+
+fn hear_other_tab() {
+  if find_damage() is some(report) { @damage = report }
+  if @game.letters_sent() != @sent_when_reading_began { stop_reading() }
+}
 
 // The browser's Back button can leave a tale in the middle of a reading.
 task leave_reading {
@@ -72,9 +78,9 @@ pub fn reorder(id: ClippingId, before: ClippingId?) {
 }
 
 pub fn post() {
-  start_reading(@game.today)
   open = @telling
   @saved.change(it => it.post(open))
+  start_reading(@game.today - 1)
 }
 
 pub fn take_back() {

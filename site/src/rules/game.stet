@@ -103,6 +103,18 @@ pub fn Game.delivered(self, giant: Giant, date: Day) -> List<Delivery> {
   @deliveries.filter(delivery => delivery.paste.to == giant and delivery.paste.date == date)
 }
 
+// Hare's letter to each giant. Unlike a list of pastes, this doesn't say which was pasted first.
+pub type Letters = List<List<Paste>>
+
+pub fn Game.letters_on(self, date: Day) -> Letters {
+  Giant.all.map(giant => @mail.letter_to(giant, date))
+}
+
+// The letters of each day that has been posted.
+pub fn Game.letters_sent(self) -> List<Letters> {
+  List.filled_by(@today - world.monday, i => @letters_on(world.monday + i))
+}
+
 pub fn Game.paste(edit self, id: ClippingId) {
   claim succeeds == (old @mail).can_paste(id, @today)
   claim identical(self, Game { ..old self, mail: @mail }) and @mail.clippings == old @mail.clippings

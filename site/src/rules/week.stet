@@ -2,9 +2,9 @@
 // so a saved week can't break a rule, whoever has edited it.
 import json { Json }
 import ./game { Game }
-import ./mailbag { ClippingId, Paste }
+import ./mailbag { ClippingId }
 import ./tale { Tale }
-import ./world { Giant }
+import ./world
 
 // A day that was taken back: what had been sent on it, and what was pasted on the day after.
 pub data KeptDay { sent: List<ClippingId>, next_draft: List<ClippingId> }
@@ -129,9 +129,6 @@ pub fn Week.can_redo(self, tale: Tale) -> Bool {
   claim if result { not @kept.is_empty() }
 
   day = @kept.last() else return false
-  todays_letters(play(tale, @posted, @draft)) == todays_letters(play(tale, @posted, day.sent))
-}
-
-fn todays_letters(game: Game) -> List<List<Paste>> {
-  Giant.all.map(giant => game.mail.letter_to(giant, game.today))
+  (now, then) = (play(tale, @posted, @draft), play(tale, @posted, day.sent))
+  now.letters_on(now.today) == then.letters_on(then.today)
 }
