@@ -1,5 +1,5 @@
-import test_tabs { BoundingBox, css, role, wait }
-import ../driving { almost_won, open_telling, play_days }
+import test_tabs { BoundingBox, BrowserTab, css, role, wait }
+import ../driving { almost_won, cut, open_save, open_telling, play_days }
 
 with test_tabs
 
@@ -27,4 +27,42 @@ test "with storage full, the warning can be read, and Post, Take back and Redo p
   }
 
   expect tab.texts(css(".night h2")) == ["Tuesday night"]
+}
+
+const sizes = [(340, 560), (390, 800), (650, 340), (740, 360), (1100, 650), (1366, 768)]
+
+// The sizes of window at which some message lies over one of the buttons, at either end of the
+// page.
+fn covered_at(tab: BrowserTab, buttons: Str) -> List<Text> {
+  var covered = Set<Text>()
+  for (width, height) in sizes {
+    tab.resize(width, height)
+    for pixels in [-5000.0, 5000.0] {
+      tab.scroll_by(css(buttons + ":first-child"), 0.0, pixels)
+      wait(200ms)
+      for message in tab.bounding_boxes(css("[role=alert], .toasts [data-kind]")) {
+        if tab.bounding_boxes(css(buttons)).any(button => button.overlaps(message)) {
+          covered.add("{width} by {height}")
+        }
+      }
+    }
+  }
+
+  covered.keys()
+}
+
+test "no message covers a button that moves the week, on the desk or at an ending" {
+  set_time_limit(2m)
+  tab = open_save("grandmother", `{"weeks":[["grandmother",{"posted":[[],[],[]]}],["tortoise",1]]}`)
+  tab.set_storage_full(true)
+  tab.click("Take back Wednesday")
+  expect tab.count(role(:alert)) == 2 and tab.count(css(".actions button")) == 3
+  expect covered_at(tab, ".actions button") == []
+  cut(tab, ["foolish", "settle this", "mother", "charming"])
+  expect tab.count(css(".toasts [data-kind]")) == 1
+  expect covered_at(tab, ".actions button") == []
+  play_days(tab, [[]])
+  wait(10s)
+  expect tab.count(role(:alert)) == 2
+  expect covered_at(tab, ".finale footer button") == []
 }
