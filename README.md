@@ -82,6 +82,7 @@ These are only tested too: saving and reordering, each telling's weather, refusa
 ## On the desk
 
 - The hole that a sent sentence leaves shows its words, faintly, and the day on which it was sent.
+- If saving fails, a warning says so, until it's dismissed or a save works. Neither it nor the notice of a damaged save covers Post, Take back or Redo.
 - Another tab closes a reading only by changing which days are posted in that telling, or what was sent on them.
 - A window that shows one giant at a time keeps both giants' agreed day, hour and rope in view as the letters scroll.
 
@@ -93,4 +94,4 @@ Under site/src, rules/ is the game, with no page in it, and tales/ has the lette
 
 rules/meaning.stet and rules/history.stet are only for claims. They and the two models in the tests say again what the code works out, on purpose, so don't merge them with it. A new sentence may need its phrase added to tales/english.tests.
 
-The page uses Stet's look, icons, dialog, tabs, toasts and extra/sortable. It leaves out extra/undo, whose history isn't saved and couldn't outlast a stray cut, and tooltips, since a word's new meaning has to stay in view, on a phone too. What a giant knows is a few short lists, so there's no data table.
+The page uses Stet's look, icons, dialog, tabs, toasts and extra/sortable. It leaves out extra/undo, whose history isn't saved and couldn't outlast a stray cut, and tooltips, since a word's new meaning has to stay in view, on a phone too. The two warnings about the save are drawn in the page, since a toast or Stet's own notice would lie over it. What a giant knows is a few short lists, so there's no data table.

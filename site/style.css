@@ -62,6 +62,7 @@ dialog button:not(.primary, .danger), article > footer > :is(button, .button):no
 /* This keeps a toast, and a control that takes the focus, clear of the bar with the Post button. */
 .toasts { --toasts-inset: auto 1rem 6.5rem auto }
 :root { scroll-padding-block: 3rem 6.5rem }
+:root:has(.desk [role="alert"]) { scroll-padding-bottom: 10rem }
 
 /* Each giant has its own paper and its own hand, which stay with a clipping wherever it goes. */
 .by-elephant {

@@ -17,6 +17,7 @@ live saved = storage.slot(
   save_key,
   Progress {},
   from_text: text => Salvage.of(text).rescued(),
+  shows_notice: false,
   on.outside_change: hear_other_tab(),
 )
 
@@ -32,6 +33,18 @@ pub var damage = find_damage()
 fn find_damage() -> Text? { Salvage.of(try Storage.get(:local, save_key)).report() }
 
 pub fn dismiss_damage() { @damage = none }
+
+var is_failure_dismissed = false
+pub live warns_of_failure = @saved.has_failed and not @is_failure_dismissed
+
+pub fn dismiss_failure() { @is_failure_dismissed = true }
+
+// Once a save has worked, the next failure is news again.
+task forget_dismissal {
+  restart on @saved.has_failed
+
+  @is_failure_dismissed = false
+}
 
 // The night whose letters the player is watching the giants read.
 pub var reading: Day? = none

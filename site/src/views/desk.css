@@ -40,7 +40,7 @@
 }
 
 /* A warning makes the bar taller, and could hide the foot of a reply that was held in place. */
-.desk:has(> footer :global([role])) :is(.for-elephant, .for-hippo) {
+.desk:has(> footer :global([role="alert"])) :is(.for-elephant, .for-hippo) {
   position: static;
   align-self: start;
 }

@@ -6,7 +6,7 @@
 
 .warnings:not(:has([role])) { display: none }
 
-.warnings :global([role]) {
+[role="alert"] {
   display: flex;
   gap: 0.75rem;
   align-items: center;
@@ -18,7 +18,7 @@
   line-height: 1.3;
 }
 
-.warnings :global(button) {
+button {
   flex: none;
   min-height: 1.6rem;
   padding: 0 0.6rem;

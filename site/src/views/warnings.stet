@@ -4,10 +4,20 @@ import ../play
 pub view Warnings() {
   <div class="warnings">
     if play.damage is some(report) {
-      <div role="alert">
-        <p>{report}</p>
-        <button on.click={play.dismiss_damage()}>"Dismiss"</button>
-      </div>
+      <Warning text={report} on.dismiss={play.dismiss_damage()}/>
     }
+    if play.warns_of_failure {
+      <Warning
+        text="Your changes couldn't be saved on this device."
+        on.dismiss={play.dismiss_failure()}
+      />
+    }
+  </div>
+}
+
+view Warning(text: Str, on.dismiss) {
+  <div role="alert">
+    <p>{text}</p>
+    <button on.click={on.dismiss()}>"Dismiss"</button>
   </div>
 }

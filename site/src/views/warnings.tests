@@ -29,6 +29,21 @@ test "with storage full, the warning can be read, and Post, Take back and Redo p
   expect tab.texts(css(".night h2")) == ["Tuesday night"]
 }
 
+test "a dismissed warning comes back only if saving works and then fails again" {
+  tab = open_telling("tortoise")
+  var warnings = List<Int>()
+  for is_full in [true, false, true] {
+    tab.set_storage_full(is_full)
+    play_days(tab, [[]])
+    warnings.push(tab.count(role(:alert)))
+    if is_full { tab.click("Dismiss") }
+    tab.click(css(".take-back"))
+    warnings.push(tab.count(role(:alert)))
+  }
+
+  expect warnings == [1, 0, 0, 0, 1, 0]
+}
+
 const sizes = [(340, 560), (390, 800), (650, 340), (740, 360), (1100, 650), (1366, 768)]
 
 // The sizes of window at which some message lies over one of the buttons, at either end of the
