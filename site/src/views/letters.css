@@ -73,7 +73,7 @@ p.hand {
   scale: 1.25;
 }
 
-/* The words stay in a hole, unseen, so that it's the size of what was cut out. */
+/* The words stay in a fresh hole, unseen, so that it's the size of what was cut out. */
 .line.hole {
   padding-inline-end: calc(0.85rem + 1.15em);
   border-color: transparent;
@@ -91,6 +91,23 @@ p.hand {
   place-content: center;
   color: #b4cdc6;
   font: 0.75rem var(--font-sans);
+}
+
+/* Once it's sent, the words show faintly on the desk beneath, with the day under them. */
+.line.sent {
+  display: grid;
+  gap: 0;
+  justify-content: stretch;
+  padding-inline-end: 0.45rem;
+  color: #9db8b1;
+  --marker: transparent;
+}
+
+.sent .words { visibility: visible }
+
+.sent small {
+  position: static;
+  justify-content: end;
 }
 
 @keyframes arrive {

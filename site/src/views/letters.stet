@@ -43,6 +43,7 @@ view Line(id: ClippingId) {
   <button
     class="plain line"
     class.hole={use != :uncut}
+    class.sent={use is :sent(_)}
     aria-label="{verb_for(use)}: {clipping.sentence.text}"
     on.click={press(id)}
   >

@@ -1,5 +1,5 @@
 import test_tabs { css }
-import ../driving { open_telling, play_days }
+import ../driving { cut, open_telling, play_days }
 
 with test_tabs
 
@@ -17,4 +17,15 @@ test "a giant's letter has its own heading, and its answers and news word for wo
     == ["It is well known that you cannot swim.", "Shall we say the day after tomorrow?"]
   expect tab.has_text(css(".from-hippo .letter:first-child h3"), "From Hippo, at the wallow")
   expect tab.has_text(css(".from-elephant .letter:first-child h3"), "From Elephant, at the baobab")
+}
+
+test "a hole shows the words that were sent, and their day" {
+  tab = open_telling("grandmother")
+  play_days(tab, [["foolish"], ["settle this"]])
+  cut(tab, ["mother"])
+  expect tab.texts(css(".hole")) == [
+    "You are a very foolish animal. sent on Monday",
+    "Let us settle this at the ford. sent on Tuesday",
+    "in today’s letter to Hippo",
+  ]
 }
