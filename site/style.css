@@ -15,6 +15,8 @@
   --alarm: #a82a17;
   --leaf: #2b6238;
   --rose: #a72d65;
+  --elephant-flag: #3b5ea8;
+  --hippo-flag: #b83c72;
   --lift: 0 1px 1px rgb(0 0 0 / 0.25), 0 6px 14px rgb(0 0 0 / 0.25);
 }
 
@@ -63,6 +65,11 @@ dialog button:not(.primary, .danger), article > footer > :is(button, .button):no
 .toasts { --toasts-inset: auto 1rem 6.5rem auto }
 :root { scroll-padding-block: 3rem 6.5rem }
 :root:has(.desk [role="alert"]) { scroll-padding-bottom: 10rem }
+
+/* In a narrow window, the tabs and both giants' plans are held at the top. */
+@media (width < 68rem) {
+  :root { scroll-padding-top: 5.75rem }
+}
 
 /* Each giant has its own paper and its own hand, which stay with a clipping wherever it goes. */
 .by-elephant {

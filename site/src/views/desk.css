@@ -112,13 +112,18 @@ footer {
   }
 }
 
-.reply-tabs { display: none }
+.narrow-head { display: none }
 
 @media (width < 68rem) {
-  .reply-tabs {
+  .narrow-head {
     position: sticky;
     top: 0;
     z-index: 2;
+    display: block;
+    box-shadow: 0 2px 6px rgb(0 0 0 / 0.3);
+  }
+
+  .reply-tabs {
     display: flex;
     gap: 0;
     margin: 0;
@@ -144,7 +149,7 @@ footer {
 
   .papers { grid-template: "letters reply" / 1fr 1fr }
   .from-elephant, .from-hippo { grid-area: letters }
-  .for-elephant, .for-hippo { grid-area: reply; --room-above: 3.4rem }
+  .for-elephant, .for-hippo { grid-area: reply; --room-above: 5rem }
   .papers > .aside { display: none }
 }
 

@@ -1,5 +1,6 @@
 // Hare's desk. Everything to do with Elephant is on the left, and with Hippo on the right. A narrow
-// window has room for only one reply, and the letters that it's cut from, so there it has tabs.
+// window has room for only one reply, and the letters that it's cut from, so there it has tabs,
+// with both giants' plans under them.
 import icons { Icon }
 import widgets/tabs
 import ../art/panorama { Panorama }
@@ -8,6 +9,7 @@ import ../rules/mailbag { clippings_per_letter }
 import ../rules/world { Giant, day_name }
 import ./calendar { Calendar }
 import ./letters { Letters }
+import ./plans { Plans }
 import ./reply { Reply }
 import ./standing { Standing }
 import ./toolbar { Toolbar }
@@ -19,18 +21,21 @@ pub view Desk() {
   <main class="desk">
     <Toolbar/>
     <Panorama game={play.game}/>
-    <tabs.Tabs
-      id="replies"
-      class="reply-tabs"
-      aria-label="Today’s letters"
-      items={Giant.all}
-      selected={@writing_to}
-      on.select={@writing_to = value}
-    >
-      view label(giant) {
-        "To {giant.title} ({play.game.mail.letter_to(giant, play.game.today).size} of {clippings_per_letter})"
-      }
-    </tabs.Tabs>
+    <div class="narrow-head">
+      <tabs.Tabs
+        id="replies"
+        class="reply-tabs"
+        aria-label="Today’s letters"
+        items={Giant.all}
+        selected={@writing_to}
+        on.select={@writing_to = value}
+      >
+        view label(giant) {
+          "To {giant.title} ({play.game.mail.letter_to(giant, play.game.today).size} of {clippings_per_letter})"
+        }
+      </tabs.Tabs>
+      <Plans game={play.game}/>
+    </div>
     <tabs.Panel id="replies" class="papers">
       for giant in Giant.all key giant {
         <div class="from-{giant.name}" class.aside={giant == @writing_to}>

@@ -9,8 +9,8 @@
   font-size: 0.82rem;
 }
 
-.of-elephant { --flag: #3b5ea8 }
-.of-hippo { --flag: #b83c72 }
+.of-elephant { --flag: var(--elephant-flag) }
+.of-hippo { --flag: var(--hippo-flag) }
 
 header {
   display: flex;

@@ -1,0 +1,22 @@
+// What both giants have agreed to, for a window that has room for only one of their cards.
+import ../rules/game { Game }
+import ../rules/wording
+import ../rules/world { Giant, day_name }
+
+pub view Plans(game: Game) {
+  <div class="plans" role="group" aria-label="Both giants’ plans">
+    for giant in Giant.all key giant {
+      plan = game.reader(giant).plan
+      <dl class="plan-of-{giant.name}">
+        <dt>{giant.title}</dt>
+        <Term kind="day" agreed={plan.day.map(day => day_name(day))}/>
+        <Term kind="hour" agreed={plan.hour.map(hour => wording.of_term(:hour(hour)))}/>
+        <Term kind="rope" agreed={plan.rope.map(place => wording.of_term(:rope(place)))}/>
+      </dl>
+    }
+  </div>
+}
+
+view Term(kind: Str, agreed: Text?) {
+  <dd class.settled={agreed is not none}>{agreed else "no {kind}"}</dd>
+}
