@@ -19,7 +19,7 @@ pub view Rules() {
     </li>
     <li>
       <h3><Icon name={icons.flag}/>"Fix a day, an hour and a rope"</h3>
-      "A giant sets out on the agreed day if you’ve named all three, and otherwise forgets that day. A later proposal replaces an earlier one."
+      "A giant sets out on the agreed day if you’ve named all three, and otherwise forgets that day. A later proposal replaces an earlier one. A giant agrees only to what you send it, and isn’t bound by its own proposal: Hippo’s “Make it Thursday” gives her no day."
     </li>
     <li>
       <h3><Icon name={icons.flame}/>"Make them cross"</h3>

@@ -39,3 +39,11 @@ test "the question stays with its own telling, though another tab ends the story
   tab.visit("/?telling=crocodile")
   expect tab.is_visible("Post Tuesday’s letters")
 }
+
+test "How to play says that a giant isn't bound by its own proposal, and Hippo isn't" {
+  tab = open_telling("grandmother")
+  play_days(tab, [[]])
+  expect tab.is_visible("Cut out: Make it Thursday.") and tab.count(css(".plan .agreed")) == 0
+  tab.click("How to play")
+  expect tab.has_text(css("dialog"), "A giant agrees only to what you send it")
+}
