@@ -39,12 +39,12 @@ The proofs are about the game in site/src/rules, for any tale and any moves. The
 **Take back and then Redo leaves the week exactly as it was.**
 
 - Proved: straight after a Take back, a week can be redone, and that gives back its posted days, its pasted clippings and what was kept before, less any moves in a damaged save that the rules refused. Cutting, peeling off and reordering leave what's kept alone, and a post that isn't a Redo drops it.
-- Only tested: that a week which was played has no such refused moves, when Redo is offered once the letters have been touched, and that the buttons make these moves.
+- Only tested: that a week which was played has no such refused moves, when Redo is offered once the letters have been touched, that starting over drops what's kept, and that the buttons make these moves.
 
 **Damage to one telling's save never costs another's week, or a found ending. Every save that could be read before still opens as it did.**
 
-- Proved: a save that can be read whole is taken as it is, with nothing to report.
-- Only tested: all that's done with a damaged save, which is tried with a slip at every character, and that saves from before Redo can be read whole.
+- Proved: a save that can be read whole is read as it is, with nothing to report.
+- Only tested: all that's done with a damaged save, which is tried with a slip at every character, that saves from before Redo can be read whole, and that the page opens what was read.
 
 **Starting over always asks first.**
 
@@ -90,7 +90,7 @@ These are only tested too: saving and reordering, each telling's weather, refusa
 
 Under site/src, rules/ is the game, with no page in it, and tales/ has the letters, the epilogues and the save. play.stet is the state, views/ are the screens, and art/ is the SVG. A save holds only the numbers of the clippings sent each day, and is replayed through the rules.
 
-**The letters of these three tellings are fixed,** so saves need no migration. New letters belong in new tellings. tales/progress.tests fails if an edit changes what those numbers stand for in any of a hundred weeks of each telling.
+**The letters of these three tellings are fixed,** so saves need no migration. New letters belong in new tellings. tales/progress.tests fails if an edit changes what a save's numbers stand for in any of a hundred weeks of each telling.
 
 rules/meaning.stet and rules/history.stet are only for claims. They and the two models in the tests say again what the code works out, on purpose, so don't merge them with it. A new sentence may need its phrase added to tales/english.tests.
 

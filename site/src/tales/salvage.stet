@@ -29,6 +29,8 @@ pub fn Salvage.of(text: Str) -> Salvage {
 
 // This is none if nothing at all could be read.
 pub fn Salvage.rescued(self) -> Progress? {
+  claim if @losses.is_empty() { result == @progress }
+
   if @progress == Progress {} and not @losses.is_empty() { none } else { @progress }
 }
 
@@ -114,6 +116,8 @@ fn Salvage.keep_finding(edit self, named: Telling?, text: Str) {
 
 // What to tell the player, if anything was lost.
 pub fn Salvage.report(self) -> Text? {
+  claim (result is none) == @losses.is_empty()
+
   if @losses.is_empty() { return none }
   is_all_lost = @rescued() is none
   var report = if is_all_lost {
