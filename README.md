@@ -65,6 +65,34 @@ These are only tested too: saving and reordering, each telling's weather, refusa
 - Letters are read at night, so the earliest meeting is the next day. A giant forgets an agreed day if it comes before the hour and the rope are settled.
 - If a giant sets out and doesn't meet the other, the story ends. If both grow fully fond of Hare, they come to tea.
 
+## Weaverbird's tellings
+
+They're numbered 1 to 999. A number settles the weather, the markets, the giants' tempers and refusals, and their news, on every device and in every later version.
+
+| Level | Numbers | Last day | Doubts that expose Hare | Insults that each giant needs |
+|-|-|-|-|-|
+| Gentle | 1, 4, 7… | Thursday | 3 | 2 or 3 |
+| Tricky | 2, 5, 8… | Friday | 3 | 3 or 4 |
+| Fiendish | 3, 6, 9… | Saturday | 2 | 4 or 5 |
+
+- Each giant writes a kindness, and a sentence that always raises a doubt. No telling can be won without sending on a giant's answer.
+- In tricky and fiendish ones, each giant refuses something, and no news proposes a day by name. In fiendish ones, every spotless win needs an insult that's safe only on certain days.
+- Within a level, every hour and every rope is the one to aim for in at least a tenth of the tellings.
+- A letter has three or four sentences of news. A giant never lies, never proposes what it would refuse, and never repeats its news within a telling. No two tellings have the same news, and at most a third of one's comes again in the next number.
+- The first hint names the day, hour and rope, and the second points out the trick. The third warns first, and then lists a whole spotless win from Monday. Hints cost nothing.
+
+**Finding one**
+
+- Today's is on the cover. 1 January 2027 is No. 1, by the player's own calendar, and the numbers go round, forwards and backwards. At midnight the cover moves on, and an open telling stays open.
+- Each has an address, like `?telling=weaverbird&number=8`, and its number can be typed on the cover. A number is written in digits alone, so 008 is No. 8, and +8 and 8.0 are bad. Spaces round a typed one are ignored.
+- A missing or bad number shows the cover, says that the tellings run from 1 to 999, and changes nothing.
+
+**Progress**
+
+- Each number is a telling of its own, with its own week, Take back, Redo and best result, and all that's said below holds for it. Its endings count toward the six.
+- The cover counts the numbers that have been won, and those that were spotless. It links to those that are begun and have never been won, lowest first. One is begun while it has a day posted or a clipping pasted.
+- A win offers the next number not yet won, going round after 999, if there is one. Winning Tortoise's offers today's, even if that has been won.
+
 ## Take back and Redo
 
 - Take back keeps what it takes. Redo undoes the latest one: the week is exactly as it was, with the next day's clippings pasted or with its ending, and no reading is shown.
