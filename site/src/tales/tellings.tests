@@ -5,6 +5,7 @@ import ../rules/pointers { Pointer }
 import ../rules/sentence { Heading, Offer, Sentence, Statement, When }
 import ../rules/world { Fact, Giant, Hour, Place, Term, day_name }
 import ./english
+import ./weaverbird/elephant
 
 data Line { telling: Telling, author: Giant, night: Int, sentence: Sentence }
 
@@ -23,16 +24,29 @@ fn all_lines() -> List<Line> {
   lines
 }
 
+// All that a giant writes in any telling, Weaverbird's included.
+fn sentences_by(author: Giant) -> List<Sentence> {
+  stock: List<Sentence> = if author == :elephant { elephant.stock } else { [] }
+  all_lines().filter(line => line.author == author).map(line => line.sentence) + stock
+}
+
+fn all_sentences() -> List<Sentence> { Giant.all.flat_map(sentences_by) }
+
+test "no sentence is written twice, so all of Weaverbird's are new" {
+  texts = all_sentences().map(sentence => sentence.text)
+  expect Set.of(texts).size == texts.size
+}
+
 test "a sentence means just what its words say, in the same tone" {
-  for line in all_lines() {
-    text = line.sentence.text
-    expect (text, english.meaning_of(text)) == (text, Set.of(line.sentence.says))
+  for sentence in all_sentences() {
+    text = sentence.text
+    expect (text, english.meaning_of(text)) == (text, Set.of(sentence.says))
   }
 }
 
 test "a sentence is one insult or one kindness at most" {
-  for line in all_lines() {
-    remarks = line.sentence.says.count(statement => statement is :mocks(_) | :praises(_))
+  for sentence in all_sentences() {
+    remarks = sentence.says.count(statement => statement is :mocks(_) | :praises(_))
     expect remarks <= 1
   }
 }
@@ -47,6 +61,11 @@ test "whenever Elephant mentions his trunk, passing it on gives Hare away" {
     send(edit game, [], [line.sentence.text])
     expect game.hippo.doubts == [Fact { topic: :has(:hare, :trunk), is_so: true }]
   }
+}
+
+test "in Weaverbird's tellings too, Elephant's own trunk always means that the writer has one" {
+  boasts = elephant.stock.filter(sentence => sentence.text.contains("my trunk"))
+  expect boasts.size > 0 and boasts.all(boast => boast.says.has(:affirms(:has(:i, :trunk))))
 }
 
 // The day, hour or rope that a statement is about.
@@ -87,17 +106,17 @@ fn offers_in(text: Str) -> List<Offer> {
 }
 
 test "a sentence means just the days, hours and ropes that it mentions" {
-  for line in all_lines() {
-    text = line.sentence.text
-    meant = line.sentence.says.filter_map(offer_in)
+  for sentence in all_sentences() {
+    text = sentence.text
+    meant = sentence.says.filter_map(offer_in)
     expect (text, Set.of(offers_in(text))) == (text, Set.of(meant))
   }
 }
 
 test "a sentence about I or you has the word" {
-  for line in all_lines() {
-    words = pointers.pieces(line.sentence.text).filter_map(piece => piece.pointer)
-    for statement in line.sentence.says {
+  for sentence in all_sentences() {
+    words = pointers.pieces(sentence.text).filter_map(piece => piece.pointer)
+    for statement in sentence.says {
       (:affirms(:has(who, _)) | :denies(:has(who, _)) | :denies(:can_come(who, _))) =
         statement else continue
       expect who is :named(_) or words.has(Pointer.who(who))
@@ -136,9 +155,10 @@ test "the giants refuse what the openings and hints say that they do" {
 
 // The claims about earlier letters leave out a sentence that says both a thing and its opposite.
 test "no sentence contradicts itself, on whichever day it's sent" {
-  for line in all_lines() {
+  author = each(Giant.elephant, Giant.hippo)
+  for sentence in sentences_by(author) {
     for date in world.monday..=world.saturday {
-      facts = line.sentence.facts(Heading { from: :hare, to: line.author.other().animal, date })
+      facts = sentence.facts(Heading { from: :hare, to: author.other().animal, date })
       expect Set.of(facts.map(fact => fact.topic)).size == facts.size
     }
   }
