@@ -124,6 +124,7 @@ const offers: List<(Text, Offer)> = [
   ("today's", :day(:in_days(0))),
   ("the day after tomorrow", :day(:in_days(2))),
   ("tomorrow", :day(:in_days(1))),
+  ("tomorrow's", :day(:in_days(1))),
   ("in three days", :day(:in_days(3))),
   ("in four days", :day(:in_days(4))),
   ("in five days", :day(:in_days(5))),
@@ -135,13 +136,16 @@ const offers: List<(Text, Offer)> = [
   ("friday", :day(:on(5))),
   ("saturday", :day(:on(6))),
   ("dawn", :hour(:dawn)),
+  ("dawn's", :hour(:dawn)),
   ("noon", :hour(:noon)),
+  ("noon's", :hour(:noon)),
   ("dusk", :hour(:dusk)),
   ("here", :rope(:home_of(:i))),
   ("my place", :rope(:home_of(:i))),
   ("your place", :rope(:home_of(:you))),
   ("the baobab", :rope(:at(:baobab))),
   ("the anthill", :rope(:at(:anthill))),
+  ("the anthill's", :rope(:at(:anthill))),
   ("the ford", :rope(:at(:ford))),
   ("the wallow", :rope(:at(:wallow))),
 ]
@@ -199,6 +203,18 @@ const rude_phrases: List<Text> = [
   "unsold", "taking it for you", "by the bunch", "refund", "cabbages", "curdle", "look down",
   "despise", "better opponents", "rounding error", "too much of you", "in disgust",
   "river's good fortune", "nuisance", "rude word",
+  "beauty sleep's doing nothing", "mop the bank", "bad light", "soggy biscuit", "as thick as you",
+  "you crumb", "pond life", "limp lettuce", "follow the flies", "stopped knocking", "sweep you up",
+  "grow a spine", "too soon to be looking", "beats seeing you", "tougher things", "staring match",
+  "coughed up", "gran could take you", "off to sleep", "if brains were", "leeches", "you smell",
+  "knitted canoe", "bland", "more in them than you", "bits left over", "come third",
+  "picture to a toad", "ducks in a sack", "nowhere to put it", "clear run between",
+  "trodden on a goose", "slept in", "bore the stripes", "cleverest bit", "wrong end", "crawled out",
+  "lost a fight", "every drop got you", "gob", "with soap", "smarter than you", "washout",
+  "being frightened", "avoiding you", "as cracked as you", "dishrags", "wooden head", "prune",
+  "laughing at you", "bruised onion", "personality", "junk stall", "bag for your head",
+  "sick of you", "all of them rude", "got a joke", "speck", "old cheese", "heard enough",
+  "stick your nose", "turn out like", "a boil",
 ]
 
 const kind_phrases: List<Text> = [
@@ -239,6 +255,23 @@ const kind_phrases: List<Text> = [
   "in my will",
   "magnificent dancer",
   "sonnet",
+  "petal",
+  "ducky",
+  "poppet",
+  "treasure",
+  "lovey",
+  "a hug",
+  "keep it so nice",
+  "your favorite",
+  "lambkin",
+  "some lilies",
+  "i like you",
+  "i'll sit on them",
+  "baby after you",
+  "go all pink",
+  "worry about you",
+  "scrubs up lovely",
+  "real gent",
 ]
 
 // A remark is aimed at whoever it names, or else at its reader.

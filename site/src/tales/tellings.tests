@@ -6,6 +6,7 @@ import ../rules/sentence { Heading, Offer, Sentence, Statement, When }
 import ../rules/world { Fact, Giant, Hour, Place, Term, day_name }
 import ./english
 import ./weaverbird/elephant
+import ./weaverbird/hippo
 
 data Line { telling: Telling, author: Giant, night: Int, sentence: Sentence }
 
@@ -26,7 +27,7 @@ fn all_lines() -> List<Line> {
 
 // All that a giant writes in any telling, Weaverbird's included.
 fn sentences_by(author: Giant) -> List<Sentence> {
-  stock: List<Sentence> = if author == :elephant { elephant.stock } else { [] }
+  stock = if author == :elephant { elephant.stock } else { hippo.stock }
   all_lines().filter(line => line.author == author).map(line => line.sentence) + stock
 }
 
