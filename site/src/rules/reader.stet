@@ -177,7 +177,7 @@ spec fn last_agreed(verdicts: [Verdict], like: Term) -> Verdict? {
 }
 
 // Letters are read at nightfall, so the day of the letter itself is already too late.
-fn Reader.answer(self, term: Term, date: Day) -> Answer {
+pub fn Reader.answer(self, term: Term, date: Day) -> Answer {
   if term is :day(day) and not (date < day <= @last_day) { return :out_of_range }
   if @knows.answer(:can_come(@giant.animal, term)) == some(true) { :agreed } else { :cannot_come }
 }

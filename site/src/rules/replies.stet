@@ -46,7 +46,7 @@ fn correction(giant: Giant, doubt: Fact) -> Sentence {
   }
 }
 
-fn to_proposal(giant: Giant, verdict: Verdict, date: Day) -> Sentence {
+pub fn to_proposal(giant: Giant, verdict: Verdict, date: Day) -> Sentence {
   match verdict.answer {
     :agreed => agreement(giant, offer_for(giant, verdict.term, date))
     :cannot_come => {
