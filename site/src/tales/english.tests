@@ -190,19 +190,18 @@ const rude_phrases: List<Text> = [
   "makes the hyenas laugh", "whenever i blow", "someone who matters", "dry as your conversation",
   "i blame you", "bored by experts", "than sense", "more fun than you", "use your ears", "coward",
   "nobody would buy you", "trunk to pull with", "couldn't pull a muscle", "sorry family",
-  "not worth it", "harder than you",
-  "too poor to see your face", "too idle", "other vermin", "as shallow as you", "riffraff",
-  "intellectual superiors", "your smell", "grubby", "hovel", "passes for your courage",
-  "other rubbish", "count so high", "put me off", "ignoring you", "more stimulating", "footnote",
-  "miscellaneous", "my rhubarb", "deck chair", "nincompoop", "lower the tone", "misprints",
-  "ever have an idea", "more backbone", "even the vultures", "a weed", "that you leave",
-  "your spelling", "mistaken for you", "anybody evolve", "nothing else to recommend",
-  "hear any good of you", "sofa", "landslide", "petition", "a yawn with", "shrunk in the brain",
-  "deeper than you", "your grammar", "slugs are out", "you dissolve", "dull and unwelcome",
-  "mildew", "your absence", "only blot", "hang your brain", "vacant", "fog will be in your head",
-  "unsold", "taking it for you", "by the bunch", "refund", "cabbages", "curdle", "look down",
-  "despise", "better opponents", "rounding error", "too much of you", "in disgust",
-  "river's good fortune", "nuisance", "rude word",
+  "not worth it", "harder than you", "too poor to see your face", "too idle", "other vermin",
+  "as shallow as you", "riffraff", "intellectual superiors", "your smell", "grubby", "hovel",
+  "passes for your courage", "other rubbish", "count so high", "put me off", "ignoring you",
+  "more stimulating", "footnote", "miscellaneous", "my rhubarb", "deck chair", "nincompoop",
+  "lower the tone", "misprints", "ever have an idea", "more backbone", "even the vultures",
+  "a weed", "that you leave", "your spelling", "mistaken for you", "anybody evolve",
+  "nothing else to recommend", "hear any good of you", "sofa", "landslide", "petition",
+  "a yawn with", "shrunk in the brain", "deeper than you", "your grammar", "slugs are out",
+  "you dissolve", "dull and unwelcome", "mildew", "your absence", "only blot", "hang your brain",
+  "vacant", "fog will be in your head", "unsold", "taking it for you", "by the bunch", "refund",
+  "cabbages", "curdle", "look down", "despise", "better opponents", "rounding error",
+  "too much of you", "in disgust", "river's good fortune", "nuisance", "rude word",
   "beauty sleep's doing nothing", "mop the bank", "bad light", "soggy biscuit", "as thick as you",
   "you crumb", "pond life", "limp lettuce", "follow the flies", "stopped knocking", "sweep you up",
   "grow a spine", "too soon to be looking", "beats seeing you", "tougher things", "staring match",
@@ -218,60 +217,18 @@ const rude_phrases: List<Text> = [
 ]
 
 const kind_phrases: List<Text> = [
-  "dear mother",
-  "charming letter",
-  "miss you",
-  "marula jam",
-  "lovely to hear",
-  "got pluck",
-  "not so bad",
-  "saved you half",
-  "enclose a bun",
-  "fine eyes",
-  "faithful correspondent",
-  "sweet old thing",
-  "easy to talk to",
-  "good heart",
-  "my dear",
-  "loveliest smile",
-  "never forget a friend",
-  "sweetheart",
-  "soft spot",
-  "best pen pal",
-  "don't catch cold",
-  "warm a cushion",
-  "better with a friend",
-  "proud to hold",
-  "good china",
-  "you brighten",
-  "perfect host",
-  "longing to see",
-  "deserve a rest",
-  "letter framed",
-  "my favorite",
-  "orchid after you",
-  "knitting you",
-  "for my club",
-  "in my will",
-  "magnificent dancer",
-  "sonnet",
-  "petal",
-  "ducky",
-  "poppet",
-  "treasure",
-  "lovey",
-  "a hug",
-  "keep it so nice",
-  "your favorite",
-  "lambkin",
-  "some lilies",
-  "i like you",
-  "i'll sit on them",
-  "baby after you",
-  "go all pink",
-  "worry about you",
-  "scrubs up lovely",
-  "real gent",
+  "dear mother", "charming letter", "miss you", "marula jam", "lovely to hear", "got pluck",
+  "not so bad", "saved you half", "enclose a bun", "fine eyes", "faithful correspondent",
+  "sweet old thing", "easy to talk to", "good heart", "my dear", "loveliest smile",
+  "never forget a friend", "sweetheart", "soft spot", "best pen pal", "don't catch cold",
+  "warm a cushion", "better with a friend", "proud to hold", "good china", "you brighten",
+  "perfect host", "longing to see", "deserve a rest", "letter framed", "my favorite",
+  "orchid after you", "knitting you", "for my club", "in my will", "magnificent dancer", "sonnet",
+  "petal", "ducky", "poppet", "treasure", "lovey", "a hug", "keep it so nice", "your favorite",
+  "lambkin", "some lilies", "i like you", "i'll sit on them", "baby after you", "go all pink",
+  "worry about you", "scrubs up lovely", "real gent", "so honor", "models of style",
+  "something soft", "my own umbrella", "other valuables", "good egg", "as nice as you",
+  "extra plate",
 ]
 
 // A remark is aimed at whoever it names, or else at its reader.

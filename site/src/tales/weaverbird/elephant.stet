@@ -254,6 +254,10 @@ const giveaways: List<Sentence> = [
 ]
 
 const kindnesses: List<Sentence> = [
+  line("I enclose a peanut, and there are few whom I would so honor.", [kindness]),
+  line("I read your letters aloud to the giraffes, as models of style.", [kindness]),
+  line("Should you fall, I have arranged for something soft to be there.", [kindness]),
+  line("I would lend you my own umbrella, and I say that to nobody.", [kindness]),
   line("I have had your last letter framed.", [kindness]),
   line("You are quite my favorite nemesis.", [kindness]),
   line("I have named a rather good orchid after you.", [kindness]),

@@ -249,6 +249,10 @@ const giveaways: List<Sentence> = [
 ]
 
 const kindnesses: List<Sentence> = [
+  line("I keep your letters in my cheek, with my other valuables.", [kindness]),
+  line("You’re a good egg, and I’ve eaten enough to know.", [kindness]),
+  line("I found a pebble that’s as nice as you, so I’m posting it.", [kindness]),
+  line("I told my mum about you, and she’s laying an extra plate.", [kindness]),
   line("I picked you some lilies, and only ate half.", [kindness]),
   line("I like you more than mud, and I’ve thought about it.", [kindness]),
   line("If anybody else is rude to you, tell me, and I’ll sit on them.", [kindness]),
