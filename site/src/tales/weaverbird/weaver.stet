@@ -7,6 +7,7 @@ import ../../rules/mailbag { ClippingId }
 import ../../rules/tale { Tale }
 import ../../rules/world { Giant }
 import ./dice { Dice }
+import ./hints
 import ./loom
 import ./numbers { Level, Number, level_of, title_of }
 import ./plot { Aim, Plot }
@@ -31,7 +32,7 @@ pub fn tell(number: Number) -> Tale {
       title: title_of(number),
       teller: "Weaverbird",
       opening: opening(level),
-      hints: [],
+      hints: hints.for_plot(plot),
       solution: cloth.solution,
       almanac: plot.almanac,
       patience: level.patience,
