@@ -1,7 +1,11 @@
 // These check all 999 tellings, by having the game's own giants read each sentence. They share
 // nothing with the loom's reckoning of what a sentence would do.
+import codec
+import json
+import sha256
 import ../../rules/reader { Reaction, Reader }
 import ../../rules/sentence { Heading, Sentence }
+import ../../rules/wording
 import ../../rules/world { Day, Term, friday, saturday, thursday }
 import ../grandmother
 import ./elephant
@@ -68,7 +72,6 @@ fn can_meet_without_answers(his: [Item], hers: [Item]) -> Bool {
 }
 
 test "every telling is a puzzle of its level, written by honest giants" {
-  set_time_limit(3m)
   number = each(1..=999)
   game = Game(tell(number))
   expect_level(number, game)
@@ -104,7 +107,6 @@ fn news_by(tale: Tale, author: Giant) -> List<Text> {
 }
 
 test "the news differs from one telling to the next, and draws on all that was written" {
-  set_time_limit(3m)
   tales = List.filled_by(999, i => tell(i + 1))
   news = tales.map(tale => Giant.all.flat_map(author => news_by(tale, author)).sorted())
   expect Set.of(news).size == 999
@@ -114,4 +116,24 @@ test "the news differs from one telling to the next, and draws on all that was w
 
   used = Giant.all.map(author => Set.of(tales.flat_map(tale => news_by(tale, author))).size)
   expect used == [elephant.stock.size, hippo.stock.size] and used.all(count => count >= 80)
+}
+
+fn describe(tale: Tale) -> Text {
+  almanac = tale.almanac
+  giants = [tale.elephant, tale.hippo].map(
+    role => (
+      role.character.temper,
+      role.character.refuses.map(wording.of_term),
+      role.news.map(letter => letter.map(sentence => sentence.text)),
+    )
+  )
+
+  json.encode((almanac.last_day, almanac.rainy_days, almanac.market_days, tale.patience, giants))
+}
+
+// If this fails, undo the edit. A new sum would mean that people's saves and links had changed.
+test "each number still stands for the same telling" {
+  var hash = sha256.Sha256()
+  for number in 1..=999 { hash.add(describe(tell(number))) }
+  expect codec.hex(hash.digest()[..8]) == "faab347383250caa"
 }
