@@ -2,7 +2,7 @@ import json
 import test_tabs { BrowserTab, css, open_tab }
 import ./driving { cut, open_save, save_key }
 import ./tales/progress { Finding, Progress, winning_week }
-import ./tales/tellings { Telling }
+import ./tales/tellings { handwritten }
 
 with test_tabs
 
@@ -59,14 +59,15 @@ const slips: List<Text> = [
 ]
 
 test "whatever happens to one telling's text, the other weeks and the endings are saved again" (
-  damaged: Telling,
+  choice: u8,
   place: u8,
   length: u8,
   slip: u8,
 ) {
+  damaged = handwritten[Int(choice) % handwritten.size]
   whole = Progress {
-    weeks: Map.of(Telling.all, telling => (telling, winning_week(telling))),
-    found: Telling.all.map(telling => Finding { telling, ending: :tug_of_war, is_spotless: true }),
+    weeks: Map.of(handwritten, telling => (telling, winning_week(telling))),
+    found: handwritten.map(telling => Finding { telling, ending: :tug_of_war, is_spotless: true }),
   }
 
   part = json.encode((damaged, whole.week(damaged)))
@@ -74,13 +75,13 @@ test "whatever happens to one telling's text, the other weeks and the endings ar
   end = min(start + Int(length) % 4, part.size)
   spoiled = "{part[..start]}{slips[Int(slip) % slips.size]}{part[end..]}"
   save = json.encode(whole).replace(part, spoiled)
-  tab = open_save(damaged.name, save)
+  tab = open_save(damaged.name(), save)
   expect tab.stored(:local, save_key) == save
   tab.click("Start over")
   tab.click("Throw them away")
   saved = json.decode<Progress>(tab.stored(:local, save_key) else panic("nothing was saved"))
   expect saved.found == whole.found
-  for telling in Telling.all {
+  for telling in handwritten {
     if telling != damaged { expect saved.week(telling) == whole.week(telling) }
   }
 }

@@ -9,7 +9,7 @@ import ./rules/week { Week }
 import ./rules/world { Day }
 import ./tales/progress { Progress }
 import ./tales/salvage { Salvage }
-import ./tales/tellings { Telling }
+import ./tales/tellings { Telling, handwritten }
 
 const save_key = "hare-handles-the-mail"
 
@@ -22,7 +22,7 @@ live saved = storage.slot(
 )
 
 pub live progress = @saved.value
-pub live chosen = Telling.from_name(router.query("telling") else "")
+pub live chosen = handwritten.first_where(it => router.query("telling") == it.name())
 pub live telling = @chosen else Telling.grandmother
 pub live game = @progress.week(@telling).replay(@telling.tale())
 pub live can_redo = @progress.week(@telling).can_redo(@telling.tale())
@@ -116,7 +116,7 @@ fn may_throw_away(open: Telling) -> Bool {
 
   await dialog.confirm(
     "Go back to Monday?",
-    detail: "Your letters in “{open.tale().title}” will be thrown away. You’ll keep the endings that you’ve found.",
+    detail: "Your letters in “{open.title()}” will be thrown away. You’ll keep the endings that you’ve found.",
     accept: "Throw them away",
     is_destructive: true,
   )

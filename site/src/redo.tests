@@ -135,7 +135,7 @@ test "every screen that Take back leaves can be had again, in each telling" {
   draft = if stops_early { days.pop() else panic("a day was played") } else { [] }
   var progress = Progress {}
   progress.weeks[telling] = Week { posted: days, draft }
-  tab = open_save(telling.name, json.encode(progress))
+  tab = open_save(telling.name(), json.encode(progress))
   var left = List<Text>()
   for day in reverse monday..monday + days.size {
     left.push(tab.screen())

@@ -1,7 +1,7 @@
 // The game against a plain model of README.md, whose giants read the English and not its meaning.
 import random { Rng }
 import ../tales/english
-import ../tales/progress { winning_week }
+import ../tales/progress { samples, winning_week }
 import ../tales/tellings { Telling }
 import ./ending { Ending }
 import ./game { Game }
@@ -93,7 +93,8 @@ fn ending_of(morning: Morning, telling: Telling) -> Ending? {
     mind.plan.day == morning.today and mind.plan.hour is not none and mind.plan.rope is not none
   })
 
-  patience = if telling == :tortoise { 2 } else { 3 }
+  is_fiendish = telling is :weaverbird(serial) and serial.number % 3 == 0
+  patience = if telling == :tortoise or is_fiendish { 2 } else { 3 }
   if minds.any(mind => mind.suspicion >= patience) { return :unmasked }
   if out.size == 2 and out[0].plan == out[1].plan {
     return if minds.all(mind => mind.temper == 3) { :tug_of_war } else { :friends }
@@ -295,7 +296,7 @@ fn stray_from(days: [List<Size>], edit rng: Rng, odds: F64) -> List<Move> {
 test "weeks that stray from a win agree with the model, and end in every way" {
   set_time_limit(2m)
   var book = Phrasebook {}, rng = random.new(1), endings = Set<Ending?>()
-  for telling in Telling.all {
+  for telling in samples {
     for odds in [0.0, 0.1, 0.3, 0.9] {
       for _ in 0..8 {
         moves = stray_from(winning_week(telling).posted, edit rng, odds)
@@ -320,8 +321,9 @@ test "going back and forth through a won week agrees with the model" (telling: T
   var book = Phrasebook {}, rng = random.new(seed)
   days = winning_week(telling).posted
   var moves = stray_from(days, edit rng, 0.0)
+  busy_days = days.filter(ids => not ids.is_empty())
   for _ in 0..20 {
-    ids = days[rng.below(days.size)]
+    ids = busy_days[rng.below(busy_days.size)]
     (id, stray) = (ids[rng.below(ids.size)], Size(rng.below(16)))
     moves += match rng.below(8) {
       0..=2 => [:take_back]

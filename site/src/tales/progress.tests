@@ -1,6 +1,8 @@
 import codec
 import sha256
 import ../rules/playing { play_out }
+import ./tellings { handwritten, numbered }
+import ./weaverbird/weaver { play_solution }
 
 // What the browser holds after winning each telling. A save has only the numbers of its clippings,
 // so an edit that renumbers these would spoil the weeks that people have saved.
@@ -13,9 +15,19 @@ const saved_wins = """
   """
 
 pub fn winning_week(telling: Telling) -> Week {
+  if telling is :weaverbird(_) {
+    game = play_solution(telling.tale()) else panic("the last hint can't be played")
+    days = game.letters_sent().map(letters => letters.flat_map(pastes => pastes))
+    return Week { posted: days.map(pastes => pastes.map(paste => paste.clipping)) }
+  }
+
   progress = json.decode<Progress>(saved_wins) catch e { panic("the saved wins don't load: {e}") }
   progress.week(telling)
 }
+
+// One of each kind of telling. A slip in a digit of any of these numbers could make another of
+// them.
+pub const samples: List<Telling> = handwritten + [numbered(18), numbered(8), numbered(1)]
 
 test "a week that was saved as a win is still a spotless win" {
   telling = each(Telling.grandmother, Telling.crocodile, Telling.tortoise)
@@ -38,7 +50,7 @@ fn numbering(telling: Telling) -> Text {
 // Adding, removing or moving a sentence fails this, and so does a rule that changes an answer. Any
 // of those alters the weeks that people have saved, so new letters belong in new tellings.
 test "a saved number still stands for the same sentence" {
-  expect Telling.all.map(numbering) == ["7fd6db98", "2a42d134", "ba90c5e3"]
+  expect handwritten.map(numbering) == ["7fd6db98", "2a42d134", "ba90c5e3"]
 }
 
 fn play(edit progress: Progress, telling: Telling, days: [List<Size>]) {
@@ -57,7 +69,7 @@ test "an ending is found on the day that it comes, once, and only for its own te
   progress.week_to_change(:crocodile).take_back(Telling.crocodile.tale())
   progress.post(:crocodile)
   expect progress.found == [Finding { telling: :crocodile, ending: :tug_of_war, is_spotless: true }]
-  expect Telling.all.map(telling => progress.best(telling)) == [:unplayed, :spotless, :unplayed]
+  expect handwritten.map(telling => progress.best(telling)) == [:unplayed, :spotless, :unplayed]
 }
 
 test "Redo does nothing once the letters differ, as when another tab has cut one" {

@@ -3,7 +3,7 @@ import json { Json, Node }
 import ../rules/mailbag { ClippingId }
 import ../rules/week { Week }
 import ./progress { Finding, Progress }
-import ./tellings { Telling }
+import ./tellings { Telling, handwritten }
 
 // A loss names its telling if that much could be read.
 pub type Loss = week(Telling?) | kept_days(Telling) | finding(Telling?) | unknown
@@ -50,26 +50,35 @@ fn parts_of(list: Node) -> List<Node> {
   if list.has_value() { [list] } else { [] }
 }
 
-fn telling_in(name: Node) -> Telling? { Telling.from_name(try name.as_text()) }
+fn telling_in(name: Node) -> Telling? { json.try_decode<Telling>(name.json()) }
 
 // One stray comma stops the whole text from being JSON. Its parts can still be found by their
 // tellings' names, as in `["crocodile",{…}]` and `{"telling":"crocodile",…}`, though there's no
 // knowing what else it held.
 fn Salvage.search(edit self, text: Str) {
-  for telling in Telling.all {
-    pieces = text.split_text(json.quote(telling.name))
-    for i in 1..pieces.size {
-      (before, after) = (pieces[i - 1], pieces[i])
-      if before.trim_end().ends_with(":") {
-        fields = before.cut_last('{').1 else ""
-        @keep_finding(telling, first_object("\{{fields}{json.quote(telling.name)}{after}"))
-      } else {
-        @keep_week(telling, first_object(after.trim_start().trim_prefix(",")))
-      }
-    }
+  for telling in handwritten {
+    pieces = text.split_text(json.encode(telling))
+    for i in 1..pieces.size { @keep_part_around(pieces[i - 1], telling, pieces[i]) }
+  }
+
+  // Weaverbird's are named as in `{"weaverbird":"008-008"}`, so one pass finds them all.
+  pieces = text.split_text(`"weaverbird"`)
+  for i in 1..pieces.size {
+    (serial, some(after)) = pieces[i].cut('}') else continue
+    telling = json.try_decode<Telling>("\{\"weaverbird\"{serial}}") else continue
+    @keep_part_around(pieces[i - 1].trim_end().trim_suffix("\{"), telling, after)
   }
 
   @losses.add(:unknown)
+}
+
+fn Salvage.keep_part_around(edit self, before: Str, telling: Telling, after: Str) {
+  if before.trim_end().ends_with(":") {
+    fields = before.cut_last('{').1 else ""
+    @keep_finding(telling, first_object("\{{fields}{json.encode(telling)}{after}"))
+  } else {
+    @keep_week(telling, first_object(after.trim_start().trim_prefix(",")))
+  }
 }
 
 // The text as far as the brace that closes its first, or all of it if none does.
@@ -137,10 +146,10 @@ pub fn Salvage.report(self) -> Text? {
 
 fn describe(loss: Loss) -> Text? {
   match loss {
-    :week(some(telling)) => "your week in “{telling.tale().title}”"
+    :week(some(telling)) => "your week in “{telling.title()}”"
     :week(none) => "at least one telling’s week"
-    :kept_days(telling) => "the days kept for Redo in “{telling.tale().title}”"
-    :finding(some(telling)) => "at least one ending that you had found in “{telling.tale().title}”"
+    :kept_days(telling) => "the days kept for Redo in “{telling.title()}”"
+    :finding(some(telling)) => "at least one ending that you had found in “{telling.title()}”"
     :finding(none) => "at least one ending that you had found"
     :unknown => none
   }

@@ -1,5 +1,6 @@
 import ../rules/week { KeptDay }
-import ./progress { winning_week }
+import ./progress { samples, winning_week }
+import ./tellings { numbered }
 
 const monday_posted = `{"posted":[[0]]}`
 const tea = `{"telling":"tortoise","ending":"tea","is_spotless":false}`
@@ -58,6 +59,21 @@ test "damage to what's kept for Redo leaves the week itself" {
   expect Salvage.of(text).report() == partly("the days kept for Redo in “Your Place or Mine”.")
 }
 
+test "a loss in one of Weaverbird's names its number, whether or not the text is still JSON" {
+  (week, ending) = each(
+    (`{"posted":[[-1]]}`, ""),
+    (`{"posted":[[1,,]]}`, " Only what could be made out has been kept."),
+  )
+  text =
+    with_week("[{json.encode(numbered(8))},{week}],[{json.encode(numbered(9))},{monday_posted}]")
+  expect Set.of(outcome(text).0) == Set.of([Telling.grandmother, numbered(9)])
+  expect outcome(text).2 == partly("your week in “Weaverbird’s No. 8”.{ending}")
+  expect outcome(with_week(`[{"weaverbird":"008-008"},{"kept":7}]`)).2
+    == partly("the days kept for Redo in “Weaverbird’s No. 8”.")
+  expect outcome(with_found(`[{"telling":{"weaverbird":"008-008"}}]`)).2
+    == partly("at least one ending that you had found in “Weaverbird’s No. 8”.")
+}
+
 test "every loss is listed, once" {
   expect outcome(`{"weeks":[["crocodile",1],["tortoise",{}],["grandmother",1]],"found":[1,2]}`).2
     == partly(
@@ -86,9 +102,13 @@ test "if nothing can be read, that's what is said" {
 fn full_save() -> Progress {
   kept: List<KeptDay> = [KeptDay { sent: [1], next_draft: [2] }]
   Progress {
-    weeks: Map.of(Telling.all, telling => (telling, Week { ..winning_week(telling), kept })),
-    found: Telling.all.map(telling => Finding { telling, ending: :tea, is_spotless: false }),
+    weeks: Map.of(samples, telling => (telling, Week { ..winning_week(telling), kept })),
+    found: samples.map(telling => Finding { telling, ending: :tea, is_spotless: false }),
   }
+}
+
+test "a spaced-out save with a stray comma loses none of Weaverbird's" {
+  expect Salvage.of(",{json.pretty(json.encode(full_save()))}").progress == full_save()
 }
 
 // Expects every week and finding to be kept, unless its own text overlaps `start..end`.
@@ -122,7 +142,7 @@ fn is_in_a_name(text: Str, start: Int, end: Int) -> Bool {
 test "a slip at any place in a save costs only the part that it's in" {
   set_time_limit(2m)
   whole = full_save()
-  slip = each("", "-", "x", ",", ":", "\"", "[", "]", "\{", "}")
+  slip = each("", "0", "1", "-", "x", ",", ":", "\"", "[", "]", "\{", "}")
   for at in 0..json.encode(whole).size {
     expect_rest_kept(whole, at, at, slip)
     expect_rest_kept(whole, at, at + 1, slip)

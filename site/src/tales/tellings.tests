@@ -12,7 +12,7 @@ data Line { telling: Telling, author: Giant, night: Int, sentence: Sentence }
 
 fn all_lines() -> List<Line> {
   var lines = List<Line>()
-  for telling in Telling.all {
+  for telling in handwritten {
     for author in Giant.all {
       for night in world.sunday..=world.saturday {
         for sentence in telling.tale().news(author, night) {
@@ -55,7 +55,7 @@ test "a sentence is one insult or one kindness at most" {
 test "whenever Elephant mentions his trunk, passing it on gives Hare away" {
   boasts =
     all_lines().filter(line => line.author == :elephant and line.sentence.text.contains("trunk"))
-  expect Telling.all.all(telling => boasts.any(line => line.telling == telling))
+  expect handwritten.all(telling => boasts.any(line => line.telling == telling))
   for line in boasts {
     var game = Game(line.telling.tale())
     while game.today <= line.night { game.post() }
@@ -134,7 +134,7 @@ test "the giants never lie, so every conflict is made in transit" {
 }
 
 test "there's news for every morning of the week, and for no other" {
-  for telling in Telling.all {
+  for telling in handwritten {
     tale = telling.tale()
     mornings = tale.almanac.last_day - world.monday
     expect tale.elephant.news.size == mornings and tale.hippo.news.size == mornings
@@ -163,4 +163,16 @@ test "no sentence contradicts itself, on whichever day it's sent" {
       expect Set.of(facts.map(fact => fact.topic)).size == facts.size
     }
   }
+}
+
+test "a save's name for a telling reads back, and the three old names are as they were" {
+  expect json.encode(handwritten) == `["grandmother","crocodile","tortoise"]`
+  expect json.encode(numbered(8)) == `{"weaverbird":"008-008"}`
+  all = handwritten + List.filled_by(999, i => numbered(i + 1))
+  expect json.decode<List<Telling>>(json.encode(all)) == all
+}
+
+test "a name with a slip in its number is no other telling's" {
+  serial = each("", "8", "008", "8-8", "008-009", "08-008", "000-000", "1000-1000")
+  expect json.try_decode<Telling>(json.fill(`{"weaverbird":?}`, serial)) is none
 }

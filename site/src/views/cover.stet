@@ -7,7 +7,7 @@ import ../rules/mailbag { Clipping }
 import ../rules/sentence { Heading, Sentence }
 import ../rules/world
 import ../tales/progress { Result }
-import ../tales/tellings { Telling }
+import ../tales/tellings { Telling, handwritten }
 import ./clipping { Shifts, Strip }
 import ./help { Rules }
 import ./warnings { Warnings }
@@ -42,7 +42,7 @@ pub view Cover() {
       </figure>
     </div>
     <ol class="tellings">
-      for telling in Telling.all key telling { <Envelope telling={telling}/> }
+      for i, telling in handwritten key telling { <Envelope place={i + 1} telling={telling}/> }
     </ol>
     <Endings/>
     <section class="how"><h2>"How to play"</h2><Rules/></section>
@@ -56,13 +56,13 @@ table stamp(result: Result) -> Str {
   :spotless => "Spotless"
 }
 
-view Envelope(telling: Telling) {
+view Envelope(place: Int, telling: Telling) {
   tale = telling.tale()
   best = play.progress.best(telling)
 
   <li>
-    <a href="?telling={telling.name}">
-      <small>"{Int(telling) + 1}. As {tale.teller} tells it"</small>
+    <a href="?telling={telling.name()}">
+      <small>"{place}. As {tale.teller} tells it"</small>
       <h2>{tale.title}</h2>
       <p>{tale.opening}</p>
       <span class="stamp {best.name}">
