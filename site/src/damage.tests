@@ -1,8 +1,7 @@
 import json
 import test_tabs { BrowserTab, css, open_tab }
-import ./driving { cut, open_save, save_key }
-import ./tales/progress { Finding, Progress, winning_week }
-import ./tales/tellings { handwritten }
+import ./driving { cut, name_of, open_save, save_key }
+import ./tales/progress { Finding, Progress, samples, winning_week }
 
 with test_tabs
 
@@ -64,10 +63,10 @@ test "whatever happens to one telling's text, the other weeks and the endings ar
   length: u8,
   slip: u8,
 ) {
-  damaged = handwritten[Int(choice) % handwritten.size]
+  damaged = samples[Int(choice) % samples.size]
   whole = Progress {
-    weeks: Map.of(handwritten, telling => (telling, winning_week(telling))),
-    found: handwritten.map(telling => Finding { telling, ending: :tug_of_war, is_spotless: true }),
+    weeks: Map.of(samples, telling => (telling, winning_week(telling))),
+    found: samples.map(telling => Finding { telling, ending: :tug_of_war, is_spotless: true }),
   }
 
   part = json.encode((damaged, whole.week(damaged)))
@@ -75,13 +74,13 @@ test "whatever happens to one telling's text, the other weeks and the endings ar
   end = min(start + Int(length) % 4, part.size)
   spoiled = "{part[..start]}{slips[Int(slip) % slips.size]}{part[end..]}"
   save = json.encode(whole).replace(part, spoiled)
-  tab = open_save(damaged.name(), save)
+  tab = open_save(name_of(damaged), save)
   expect tab.stored(:local, save_key) == save
   tab.click("Start over")
   tab.click("Throw them away")
   saved = json.decode<Progress>(tab.stored(:local, save_key) else panic("nothing was saved"))
   expect saved.found == whole.found
-  for telling in handwritten {
+  for telling in samples {
     if telling != damaged { expect saved.week(telling) == whole.week(telling) }
   }
 }

@@ -1,9 +1,17 @@
 // Helpers for tests that play through the page.
 import test_tabs { BrowserTab, css, open_tab }
+import ./tales/tellings { Telling }
 
 pub const save_key = "hare-handles-the-mail"
 
 pub fn open_telling(name: Str) -> BrowserTab { open_tab("/?telling={name}") }
+
+// What follows `?telling=` in the address of one of Weaverbird's.
+pub fn weaverbird(number: Int) -> Text { "weaverbird&number={number}" }
+
+pub fn name_of(telling: Telling) -> Text {
+  if telling is :weaverbird(serial) { weaverbird(serial.number) } else { telling.name() }
+}
 
 pub fn open_save(name: Str, save: Str) -> BrowserTab {
   tab = open_tab("/")
@@ -16,6 +24,11 @@ pub fn open_save(name: Str, save: Str) -> BrowserTab {
 // Cuts out the one uncut sentence that has each of these phrases.
 pub fn cut(tab: BrowserTab, phrases: [Str]) {
   for phrase in phrases { tab.click(css(".line:not(.hole)[aria-label*=\"{phrase}\"]")) }
+}
+
+// Cuts out the first sentence of Elephant's Sunday letter, which is clipping 0.
+pub fn cut_first(tab: BrowserTab) {
+  tab.click(css(".from-elephant .letter:last-child .line:first-of-type"))
 }
 
 // Posts today's letters, and skips the reading.

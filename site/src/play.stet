@@ -9,7 +9,8 @@ import ./rules/week { Week }
 import ./rules/world { Day }
 import ./tales/progress { Progress }
 import ./tales/salvage { Salvage }
-import ./tales/tellings { Telling, handwritten }
+import ./tales/tellings { Telling, handwritten, numbered }
+import ./tales/weaverbird/numbers { parse_number }
 
 const save_key = "hare-handles-the-mail"
 
@@ -22,7 +23,15 @@ live saved = storage.slot(
 )
 
 pub live progress = @saved.value
-pub live chosen = handwritten.first_where(it => router.query("telling") == it.name())
+live asks_for_weaverbird = router.query("telling") == "weaverbird"
+
+pub live chosen = if @asks_for_weaverbird {
+  parse_number(router.query("number") else "").map(numbered)
+} else {
+  handwritten.first_where(it => router.query("telling") == it.name())
+}
+
+pub live has_bad_number = @asks_for_weaverbird and @chosen is none
 pub live telling = @chosen else Telling.grandmother
 pub live game = @progress.week(@telling).replay(@telling.tale())
 pub live can_redo = @progress.week(@telling).can_redo(@telling.tale())

@@ -1,6 +1,6 @@
 import json
 import test_tabs { css }
-import ./driving { cut, open_save, open_telling, play_days, save_key }
+import ./driving { cut, open_save, open_telling, play_days, post, save_key, weaverbird }
 import ./rules/week { KeptDay, Week }
 import ./tales/progress { Progress }
 import ./tales/tellings { Telling }
@@ -21,6 +21,17 @@ test "a reading stays open while another tab plays on, until its day is taken ba
   expect watching.count(css(".night")) == 0
   other.click("Redo Monday")
   expect watching.count(css(".night")) == 0 and watching.is_visible("Post Tuesday’s letters")
+}
+
+test "a reading in one number is closed from another tab only by a move in that number" {
+  watching = open_telling(weaverbird(8))
+  watching.click("Post Monday’s letters")
+  other = open_telling(weaverbird(9))
+  post(other)
+  expect watching.texts(css(".night h2")) == ["Monday night"]
+  other.visit("/?telling={weaverbird(8)}")
+  other.click("Take back Monday")
+  expect watching.count(css(".night")) == 0
 }
 
 fn save_of(weeks: [(Telling, Week)]) -> Text {

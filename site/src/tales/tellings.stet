@@ -54,3 +54,8 @@ pub fn Telling.name(self) -> Str {
     :weaverbird(_) => "weaverbird"
   }
 }
+
+pub fn Telling.address(self) -> Href {
+  if self is :weaverbird(serial) { return "?telling=weaverbird&number={serial.number}" }
+  "?telling={@name()}"
+}

@@ -61,7 +61,7 @@ view Envelope(place: Int, telling: Telling) {
   best = play.progress.best(telling)
 
   <li>
-    <a href="?telling={telling.name()}">
+    <a href={telling.address()}>
       <small>"{place}. As {tale.teller} tells it"</small>
       <h2>{tale.title}</h2>
       <p>{tale.opening}</p>

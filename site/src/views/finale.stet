@@ -26,7 +26,7 @@ pub view Finale(ending: Ending) {
       }
       <footer>
         if is_won and play.telling.next() is some(next) {
-          <a class="button primary" href="?telling={next.name()}">"Next: {next.title()}"</a>
+          <a class="button primary" href={next.address()}>"Next: {next.title()}"</a>
         }
         <button class.primary={not is_won} on.click={play.take_back()}>
           <Icon name={icons.undo_2}/>

@@ -21,6 +21,14 @@ h1 {
   font-size: 0.88rem;
 }
 
+.level {
+  margin-inline-end: 0.3rem;
+  padding: 0.05rem 0.45rem;
+  border-radius: 3px;
+  background: var(--gold);
+  color: var(--ink);
+}
+
 @media (width < 75rem) {
   button span { display: none }
 }

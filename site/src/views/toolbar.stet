@@ -2,6 +2,7 @@
 import icons { Icon }
 import ../play
 import ../rules/world { day_name }
+import ../tales/weaverbird/numbers { level_of }
 import ./help { HintsDialog, RulesDialog }
 
 type Sheet = rules | hints
@@ -16,6 +17,9 @@ pub view Toolbar() {
     </a>
     <h1>{tale.title}</h1>
     <p class="goal">
+      if play.telling is :weaverbird(serial) {
+        <b class="level">{level_of(serial.number).title}</b> " "
+      }
       "Bring both giants, fit to pull, to the same rope at the same hour, by {day_name(tale.almanac.last_day)}."
     </p>
     <button class="on-desk" aria-label="Hints" on.click={@open = :hints}>

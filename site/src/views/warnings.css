@@ -18,6 +18,12 @@
   line-height: 1.3;
 }
 
+/* A notice may name hundreds of lost numbers. */
+p {
+  max-height: 20dvh;
+  overflow-y: auto;
+}
+
 button {
   flex: none;
   min-height: 1.6rem;

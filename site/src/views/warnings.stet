@@ -1,8 +1,14 @@
-// What has gone wrong with the save. Each screen makes room for this, so it never covers anything.
+// What has gone wrong with the save or the address. Each screen makes room for this, so it never
+// covers anything.
+import router
 import ../play
+import ../tales/weaverbird/numbers { range_notice }
 
 pub view Warnings() {
   <div class="warnings">
+    if play.has_bad_number {
+      <Warning text={range_notice} on.dismiss={router.replace("?")}/>
+    }
     if play.damage is some(report) {
       <Warning text={report} on.dismiss={play.dismiss_damage()}/>
     }

@@ -19,6 +19,9 @@ pub fn title_of(number: Number) -> Text { "Weaverbird’s No. {number}" }
 
 pub fn parse_number(text: Str) -> Number? { Number.of(try text.parse_digits(10)) }
 
+// What the player is told of a number that's missing or bad.
+pub const range_notice = "Weaverbird’s tellings run from 1 to {last_number}."
+
 const first_date = Date { year: 2027, month: 1, day: 1 }
 
 pub fn number_on(date: Date) -> Number {
