@@ -45,6 +45,24 @@ pub fn play_days(tab: BrowserTab, days: [List<Text>]) {
   }
 }
 
+// Opens a numbered telling's hints, as far as the week in the last.
+pub fn show_all_hints(tab: BrowserTab) {
+  for label in ["Hints", "Another hint", "Another hint", "Show the whole week"] { tab.click(label) }
+}
+
+// Plays the week in the last hint, by the words that the page shows, and returns the first hint.
+pub fn follow_hints(tab: BrowserTab) -> Text {
+  show_all_hints(tab)
+  aim = tab.texts(css(".hints > li"))[0]
+  days = List.filled_by(tab.count(css(".solution section")), i => {
+    tab.texts(css(".solution section:nth-of-type({i + 1}) li"))
+  })
+
+  tab.click("Close")
+  play_days(tab, days)
+  aim
+}
+
 // The first two days of Grandmother's telling, after which Hippo needs only a day.
 pub const almost_won: List<List<Text>> = [
   ["all ears", "Dawn suits", "foolish", "settle this"],

@@ -27,3 +27,25 @@ h3 {
   display: grid;
   gap: 0.6rem;
 }
+
+.solution > p { outline: none }
+.solution > :is(button, section) { margin-top: 0.7rem }
+
+.solution h4 {
+  margin: 0.3rem 0 0.15rem;
+  font-size: 0.85rem;
+}
+
+.solution ol {
+  padding-inline-start: 1.4rem;
+  list-style: decimal;
+}
+
+.solution li {
+  margin: 0 0 2px;
+  padding: 0.1rem 0.4rem;
+  background: var(--paper);
+  color: var(--hand-ink);
+}
+
+.nothing { color: var(--pencil) }

@@ -2,6 +2,8 @@
 import icons { Icon }
 import widgets/dialog
 import ../rules/mailbag { clippings_per_letter }
+import ../rules/tale { Post }
+import ../rules/world { Giant, day_name, monday }
 
 pub view Rules() {
   <ul class="rules">
@@ -40,9 +42,10 @@ pub view RulesDialog(on.close) {
   </dialog.Dialog>
 }
 
-// Each hint gives more away than the last, so they're shown one at a time.
-pub view HintsDialog(hints: List<Text>, on.close) {
+// Each hint gives more away than the last, so they're shown one at a time. A solution comes last.
+pub view HintsDialog(hints: List<Text>, solution: List<Post>, on.close) {
   var shown = 1
+  count = hints.size + (if solution.is_empty() { 0 } else { 1 })
 
   <dialog.Dialog aria-label="Hints" on.close={on.close()}>
     <h2>"A word in your long ear"</h2>
@@ -50,10 +53,44 @@ pub view HintsDialog(hints: List<Text>, on.close) {
       for i, hint in hints key i {
         if i < @shown { <li>{hint}</li> }
       }
+      if @shown > hints.size { <Solution days={solution}/> }
     </ol>
     <footer>
-      if @shown < hints.size { <button on.click={@shown += 1}>"Another hint"</button> }
+      if @shown < count { <button on.click={@shown += 1}>"Another hint"</button> }
       <button on.click={on.close()}>"Close"</button>
     </footer>
   </dialog.Dialog>
+}
+
+view Solution(days: List<Post>) {
+  var is_shown = false
+
+  <li class="solution">
+    if @is_shown {
+      // The button that had the focus has gone, and the week should be read from its top.
+      <p tabindex="-1" autofocus>
+        "Begin on Monday, and send just these clippings, in this order."
+      </p>
+      for i, post in days key i {
+        <section>
+          <h3>{day_name(monday + i)}</h3>
+          for giant in Giant.all key giant { <Clippings to={giant} words={post.to(giant)}/> }
+        </section>
+      }
+    } else {
+      <p>"Careful: this hint gives away the whole week, letter by letter."</p>
+      <button on.click={@is_shown = true}>"Show the whole week"</button>
+    }
+  </li>
+}
+
+view Clippings(to: Giant, words: List<Text>) {
+  <h4>"To {to.title}"</h4>
+  if words.is_empty() {
+    <p class="nothing">"Send nothing."</p>
+  } else {
+    <ol class="by-{to.other().name}">
+      for i, text in words key i { <li>{text}</li> }
+    </ol>
+  }
 }

@@ -34,6 +34,6 @@ pub view Toolbar() {
   </header>
   if @open == some(:rules) { <RulesDialog on.close={@open = none}/> }
   if @open == some(:hints) {
-    <HintsDialog hints={tale.hints} on.close={@open = none}/>
+    <HintsDialog hints={tale.hints} solution={tale.solution} on.close={@open = none}/>
   }
 }
