@@ -2,7 +2,8 @@
 import json { Json }
 import ../rules/ending { Ending }
 import ../rules/week { Week }
-import ./tellings { Telling }
+import ./tellings { Telling, numbered }
+import ./weaverbird/numbers { Number, all_numbers }
 
 pub data Finding { telling: Telling, ending: Ending, is_spotless: Bool }
 pub Finding is Json
@@ -40,6 +41,30 @@ pub fn Progress.best(self, telling: Telling) -> Result {
   wins = @found.filter(finding => finding.telling == telling and finding.ending == :tug_of_war)
   if wins.any(win => win.is_spotless) { return :spotless }
   if not wins.is_empty() { return :won }
+  if @is_begun(telling) { :begun } else { :unplayed }
+}
+
+fn Progress.is_begun(self, telling: Telling) -> Bool {
   week = @week(telling)
-  if week.posted.is_empty() and week.draft.is_empty() { :unplayed } else { :begun }
+  not (week.posted.is_empty() and week.draft.is_empty())
+}
+
+// How things stand with Weaverbird's tellings.
+pub data Tally { won: Int, spotless: Int, begun: List<Number> }
+
+// This goes through the findings once, where asking for each number's best would do so 999 times.
+pub fn Progress.tally(self) -> Tally {
+  wins = @found.filter(finding => finding.ending == :tug_of_war)
+  won = tellings_of(wins)
+  spotless = tellings_of(wins.filter(win => win.is_spotless))
+  Tally {
+    won: all_numbers().count(number => won.has(numbered(number))),
+    spotless: all_numbers().count(number => spotless.has(numbered(number))),
+    begun: all_numbers()
+      .filter(number => not won.has(numbered(number)) and @is_begun(numbered(number))),
+  }
+}
+
+fn tellings_of(findings: [Finding]) -> Set<Telling> {
+  Set.of(findings.map(finding => finding.telling))
 }

@@ -63,10 +63,18 @@ figcaption {
 
 .tellings {
   display: grid;
-  grid-template-columns: repeat(auto-fit, minmax(15rem, 1fr));
   gap: 1.25rem;
   padding: 0;
   list-style: none;
+}
+
+/* Three columns would leave the fourth envelope by itself. */
+@media (width >= 34rem) {
+  .tellings { grid-template-columns: repeat(2, 1fr) }
+}
+
+@media (width >= 64rem) {
+  .tellings { grid-template-columns: repeat(4, 1fr) }
 }
 
 .tellings li { margin: 0 }

@@ -1,4 +1,4 @@
-// The first screen: what the game is, the three tellings, and the endings found so far.
+// The first screen: what the game is, the tellings, and the endings found so far.
 import icons { Icon }
 import ../art/tableau { Frontispiece }
 import ../play
@@ -7,9 +7,12 @@ import ../rules/mailbag { Clipping }
 import ../rules/sentence { Heading, Sentence }
 import ../rules/world
 import ../tales/progress { Result }
-import ../tales/tellings { Telling, handwritten }
+import ../tales/tellings { Telling, handwritten, numbered }
+import ../tales/weaverbird/numbers { level_of }
+import ../today
 import ./clipping { Shifts, Strip }
 import ./help { Rules }
+import ./nest { Nest }
 import ./warnings { Warnings }
 
 const sample = Clipping {
@@ -42,8 +45,15 @@ pub view Cover() {
       </figure>
     </div>
     <ol class="tellings">
-      for i, telling in handwritten key telling { <Envelope place={i + 1} telling={telling}/> }
+      for i, telling in handwritten key telling {
+        <Envelope telling={telling} caption="{i + 1}. As {telling.tale().teller} tells it"/>
+      }
+      <Envelope
+        telling={numbered(today.number)}
+        caption="Today’s telling: {level_of(today.number).title}"
+      />
     </ol>
+    <Nest/>
     <Endings/>
     <section class="how"><h2>"How to play"</h2><Rules/></section>
   </main>
@@ -56,13 +66,13 @@ table stamp(result: Result) -> Str {
   :spotless => "Spotless"
 }
 
-view Envelope(place: Int, telling: Telling) {
+view Envelope(telling: Telling, caption: Str) {
   tale = telling.tale()
   best = play.progress.best(telling)
 
   <li>
     <a href={telling.address()}>
-      <small>"{place}. As {tale.teller} tells it"</small>
+      <small>{caption}</small>
       <h2>{tale.title}</h2>
       <p>{tale.opening}</p>
       <span class="stamp {best.name}">

@@ -6,6 +6,8 @@ pub const last_number = 999
 
 pub type Number = Int where 1 <= it <= last_number
 
+pub fn all_numbers() -> List<Number> { List.filled_by(last_number, i => Number(i + 1)) }
+
 // Each giant needs `fewest_insults`, or one more.
 pub table Level | title: Str | last_day: Day | patience: Int | fewest_insults: Int {
   gentle        | "Gentle"   | thursday      | 3             | 2
