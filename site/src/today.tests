@@ -1,6 +1,6 @@
 import clock { FakeClock }
 import test_tabs { BrowserTab, css, open_blank_tab, wait }
-import ./driving { post, show_all_hints }
+import ./driving { open_save, play_days, post, show_all_hints }
 import ./tales/tellings
 
 with test_tabs
@@ -65,5 +65,29 @@ test "a number has the same letters and hints on any date, in any time zone" {
     expect tab.texts(css(".hints > li"))[..2] == tale.hints
     expect tab.texts(css(".solution li"))
       == tale.solution.flat_map(day => day.to_elephant + day.to_hippo)
+  }
+}
+
+const before_weaverbird = `{"weeks":[["grandmother",{"posted":[[4,6,0,2],[13,14,16,8,11],[9]],"draft":[]}]],"found":[{"telling":"grandmother","ending":"tug_of_war","is_spotless":true}]}`
+
+test "an old save opens as it did, and winning Tortoise's then offers today's" {
+  set_time_limit(2m)
+  with Clock = clock_at("2027-01-08T12:00:00Z") {
+    tab = open_save("grandmother", before_weaverbird)
+    expect tab.count(css("[role=alert]")) == 0 and tab.count(css(".medal")) == 1
+    expect tab.is_visible("Next: Your Place or Mine")
+    tab.click("All tellings")
+    expect tab.texts(css(".stamp")) == ["Spotless", "Play", "Play", "Play"]
+    expect tab.texts(css(".tally")) == ["0 won, and 0 of those spotless."]
+    tab.visit("/?telling=tortoise")
+    play_days(tab, [
+      ["sweetheart", "breakfast"],
+      ["dawn it is", "tent", "Why not tomorrow"],
+      ["poured", "fit you in", "drip", "barrel"],
+      ["muscle", "ford will serve", "manners", "someone who matters"],
+      ["see you tomorrow", "nobody would buy", "Tortoise", "as dry"],
+    ])
+    tab.click("Next: Weaverbird’s No. 8")
+    expect tab.address() == "/?telling=weaverbird&number=8"
   }
 }

@@ -3,7 +3,7 @@ import json { Json }
 import ../rules/ending { Ending }
 import ../rules/week { Week }
 import ./tellings { Telling, numbered }
-import ./weaverbird/numbers { Number, all_numbers }
+import ./weaverbird/numbers { Number, all_numbers, last_number }
 
 pub data Finding { telling: Telling, ending: Ending, is_spotless: Bool }
 pub Finding is Json
@@ -54,9 +54,8 @@ pub data Tally { won: Int, spotless: Int, begun: List<Number> }
 
 // This goes through the findings once, where asking for each number's best would do so 999 times.
 pub fn Progress.tally(self) -> Tally {
-  wins = @found.filter(finding => finding.ending == :tug_of_war)
-  won = tellings_of(wins)
-  spotless = tellings_of(wins.filter(win => win.is_spotless))
+  won = tellings_of(@wins())
+  spotless = tellings_of(@wins().filter(win => win.is_spotless))
   Tally {
     won: all_numbers().count(number => won.has(numbered(number))),
     spotless: all_numbers().count(number => spotless.has(numbered(number))),
@@ -65,6 +64,31 @@ pub fn Progress.tally(self) -> Tally {
   }
 }
 
+fn Progress.wins(self) -> List<Finding> { @found.filter(finding => finding.ending == :tug_of_war) }
+
 fn tellings_of(findings: [Finding]) -> Set<Telling> {
   Set.of(findings.map(finding => finding.telling))
+}
+
+// The telling that a win offers.
+pub fn Progress.next_after(self, telling: Telling, todays: Number) -> Telling? {
+  match telling {
+    :grandmother => Telling.crocodile
+    :crocodile => Telling.tortoise
+    :tortoise => numbered(todays)
+    :weaverbird(serial) => @next_not_won(serial.number).map(numbered)
+  }
+}
+
+fn Progress.next_not_won(self, after: Number) -> Number? {
+  won = tellings_of(@wins())
+  for later in after + 1..=last_number {
+    if not won.has(numbered(later)) { return later }
+  }
+
+  for earlier in 1..after {
+    if not won.has(numbered(earlier)) { return earlier }
+  }
+
+  none
 }

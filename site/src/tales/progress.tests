@@ -105,3 +105,39 @@ test "whatever numbers a save holds, it loads, and can be played on" (
   expect week.posted.flat_map(ids => ids)
     == game.deliveries.map(delivery => delivery.paste.clipping)
 }
+
+fn with_wins(numbers: [Number]) -> Progress {
+  Progress {
+    found: numbers.map(number => Finding {
+      telling: numbered(number),
+      ending: :tug_of_war,
+      is_spotless: false,
+    }),
+  }
+}
+
+test "a win offers the next number not yet won, going round, if there is one" {
+  expect with_wins([5, 6, 7]).next_after(numbered(5), 60) == numbered(8)
+  expect with_wins([998, 999, 1]).next_after(numbered(998), 60) == numbered(2)
+  expect with_wins(all_numbers().filter(it => it != 4)).next_after(numbered(5), 60) == numbered(4)
+  expect with_wins(all_numbers()).next_after(numbered(5), 60) is none
+  expect with_wins(all_numbers()).next_after(:tortoise, 60) == numbered(60)
+}
+
+test "the tally agrees with each number's own stamp" (
+  endings: List<(u8, Ending, Bool)>,
+  begun: List<u8>,
+) {
+  progress = Progress {
+    weeks: Map.of(begun, pick => (samples[Int(pick) % samples.size], Week { draft: [0] })),
+    found: endings.map(((pick, ending, is_spotless)) => {
+      Finding { telling: samples[Int(pick) % samples.size], ending, is_spotless }
+    }),
+  }
+
+  expect progress.tally() == Tally {
+    won: all_numbers().count(it => progress.best(numbered(it)) is :won | :spotless),
+    spotless: all_numbers().count(it => progress.best(numbered(it)) == :spotless),
+    begun: all_numbers().filter(it => progress.best(numbered(it)) == :begun),
+  }
+}

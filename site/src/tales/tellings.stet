@@ -29,8 +29,6 @@ pub fn numbered(number: Number) -> Telling { :weaverbird(Serial { number }) }
 
 pub const handwritten: List<Telling> = [:grandmother, :crocodile, :tortoise]
 
-pub fn Telling.next(self) -> Telling? { handwritten.get(try handwritten.find(self) + 1) }
-
 pub fn Telling.tale(self) -> Tale {
   match self {
     :grandmother => grandmother.telling
