@@ -17,8 +17,29 @@ pub fn Progress.week_to_change(edit self, telling: Telling) -> edit Week {
   @weeks.get_or_insert(telling, Week {})
 }
 
+spec fn spares_other_weeks(before: Progress, after: Progress, telling: Telling) -> Bool {
+  every other: Telling { other == telling or after.week(other) == before.week(other) }
+}
+
+// Whatever a move makes of one telling's week, every other week stays as it was.
+pub proof fn weeks_are_apart(before: Progress, telling: Telling, week: Week) {
+  spec after = with_week(before, telling, week)
+  claim after.week(telling) == week and after.found == before.found
+  claim spares_other_weeks(before, after, telling)
+}
+
+// This is only for the proof above. It stands for any move that the page makes on a week.
+fn with_week(take progress: Progress, telling: Telling, take week: Week) -> Progress {
+  progress.week_to_change(telling) = week
+  progress
+}
+
 // An ending stays found, even if its day is taken back.
 pub fn Progress.post(edit self, telling: Telling) {
+  claim spares_other_weeks(old self, self, telling)
+  claim every finding in old @found { @found.has(finding) }
+  claim every finding in @found { finding.telling == telling or (old @found).has(finding) }
+
   edit week = @week_to_change(telling)
   week.post(telling.tale())
   game = week.replay(telling.tale())
@@ -28,6 +49,8 @@ pub fn Progress.post(edit self, telling: Telling) {
 }
 
 pub fn Progress.redo(edit self, telling: Telling) {
+  claim spares_other_weeks(old self, self, telling)
+
   if @week(telling).can_redo(telling.tale()) { @post(telling) }
 }
 
@@ -49,13 +72,32 @@ fn Progress.is_begun(self, telling: Telling) -> Bool {
   not (week.posted.is_empty() and week.draft.is_empty())
 }
 
+spec fn Progress.has_won(self, number: Number) -> Bool {
+  any finding in @found {
+    finding.telling == numbered(number) and finding.ending == :tug_of_war
+  }
+}
+
 // How things stand with Weaverbird's tellings.
 pub data Tally { won: Int, spotless: Int, begun: List<Number> }
 
 // This goes through the findings once, where asking for each number's best would do so 999 times.
 pub fn Progress.tally(self) -> Tally {
+  claim result.won == all_numbers().count(number => @has_won(number))
+  claim result.spotless == all_numbers().count(number => {
+    @found.has(Finding { telling: numbered(number), ending: :tug_of_war, is_spotless: true })
+  })
+
+  claim result.begun
+    == all_numbers().filter(number => not @has_won(number) and @is_begun(numbered(number)))
+
   won = tellings_of(@wins())
   spotless = tellings_of(@wins().filter(win => win.is_spotless))
+  prove every number: Number { won.has(numbered(number)) == @has_won(number) }
+  prove every telling: Telling {
+    spotless.has(telling) == @found.has(Finding { telling, ending: :tug_of_war, is_spotless: true })
+  }
+
   Tally {
     won: all_numbers().count(number => won.has(numbered(number))),
     spotless: all_numbers().count(number => spotless.has(numbered(number))),
@@ -81,12 +123,29 @@ pub fn Progress.next_after(self, telling: Telling, todays: Number) -> Telling? {
 }
 
 fn Progress.next_not_won(self, after: Number) -> Number? {
+  claim if result is some(next) { next != after and not @has_won(next) }
+
+  // It passes over only numbers that have been won.
+  claim every other: Number {
+    if other != after and not @has_won(other) {
+      result is some(next) and (next - after + 999) % 999 <= (other - after + 999) % 999
+    }
+  }
+
   won = tellings_of(@wins())
-  for later in after + 1..=last_number {
+  for later in after + 1..last_number + 1 {
+    invariant every passed: Number {
+      if after < passed < later { @has_won(passed) }
+    }
+
     if not won.has(numbered(later)) { return later }
   }
 
   for earlier in 1..after {
+    invariant every passed: Number {
+      if passed < earlier { @has_won(passed) }
+    }
+
     if not won.has(numbered(earlier)) { return earlier }
   }
 

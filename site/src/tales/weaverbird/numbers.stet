@@ -6,7 +6,11 @@ pub const last_number = 999
 
 pub type Number = Int where 1 <= it <= last_number
 
-pub fn all_numbers() -> List<Number> { List.filled_by(last_number, i => Number(i + 1)) }
+pub fn all_numbers() -> List<Number> {
+  claim result.size == 999 and every i, number in result { number == i + 1 }
+
+  List.filled_by(last_number, i => Number(i + 1))
+}
 
 // Each giant needs `fewest_insults`, or one more.
 pub table Level | title: Str | last_day: Day | patience: Int | fewest_insults: Int {
