@@ -1,11 +1,11 @@
 import json
 import test_tabs { BrowserTab, css, wait }
-import ./driving { cut, open_save, open_wednesday, play_days, post }
+import ./driving { cut, name_of, open_save, open_wednesday, play_days, post }
 import ./rules/playing { play_out }
 import ./rules/week { Week }
 import ./rules/world { day_name, monday }
 import ./tales/progress { Progress }
-import ./tales/tellings { Telling }
+import ./tales/tellings { Telling, numbered }
 
 with test_tabs
 
@@ -125,7 +125,7 @@ test "Take back, Redo and Post stay in their places, and in the window, as days 
 
 test "every screen that Take back leaves can be had again, in each telling" {
   set_time_limit(2m)
-  telling = each(Telling.grandmother, Telling.crocodile, Telling.tortoise)
+  telling = each(Telling.grandmother, Telling.crocodile, Telling.tortoise, numbered(8))
   (seed, stops_early) = each((0, false), (1, true))
   game = play_out(telling.tale(), u32(seed))
   var days = List.filled_by(game.today - monday, i => {
@@ -135,7 +135,7 @@ test "every screen that Take back leaves can be had again, in each telling" {
   draft = if stops_early { days.pop() else panic("a day was played") } else { [] }
   var progress = Progress {}
   progress.weeks[telling] = Week { posted: days, draft }
-  tab = open_save(telling.name(), json.encode(progress))
+  tab = open_save(name_of(telling), json.encode(progress))
   var left = List<Text>()
   for day in reverse monday..monday + days.size {
     left.push(tab.screen())

@@ -18,7 +18,9 @@ test "no screen is wider than the window" {
   set_time_limit(2m)
   tab = open_telling("grandmother")
   play_days(tab, almost_won + [["over with tomorrow"]])
-  for address in ["/", "/?telling=grandmother", "/?telling=tortoise"] {
+  for address in [
+    "/", "/?telling=grandmother", "/?telling=tortoise", "/?telling=weaverbird&number=999",
+  ] {
     tab.visit(address)
     for width in [340, 700, 1100] {
       tab.resize(width, 740)
