@@ -1,6 +1,6 @@
 # Hare Handles the Mail
 
-A puzzle of scissors and paste. Hare has challenged Elephant and Hippo to a tug of war and can't write a word, so you answer each giant with sentences cut from the other's letters. "I", "you", "here" and "tomorrow" change their meaning on the way. There are three tellings of the tale, each harder than the last, and six endings.
+A puzzle of scissors and paste. Hare has challenged Elephant and Hippo to a tug of war and can't write a word, so you answer each giant with sentences cut from the other's letters. "I", "you", "here" and "tomorrow" change their meaning on the way. There are six endings, and three tellings of the tale that are written by hand, each harder than the last. Weaverbird has 999 more, and tells a new one every day.
 
 Choose a sentence to cut it out, read the pencil notes under it, and post the day's letters. Get both giants cross, and to the same rope at the same hour. You can take back any day and redo it, and your progress is kept in the browser.
 
@@ -13,7 +13,7 @@ It's written in Stet, whose pages are experimental. It has been tried only in Ch
 
 ## The rules that it keeps
 
-The proofs are about the game in site/src/rules, for any tale and any moves. They begin at a sentence's meaning, which is written by hand beside its English, and apart from starting over they stop at the page. They say nothing of a call that panics, as it would if a count of days overflowed. No rule is left to a check at run time.
+The proofs are about the game in site/src/rules, for any tale and any moves, and about the progress that's saved. They begin at a sentence's meaning, which is written by hand beside its English, and apart from starting over they stop at the page. They say nothing of a call that panics, as it would if a count of days overflowed. One rule is left to a check at run time, which is that Weaverbird's last hint wins.
 
 **Every sentence sent is an exact clipping, and each clipping is used once.** If a giant writes the same words on two nights, those are two clippings.
 
@@ -29,7 +29,7 @@ The proofs are about the game in site/src/rules, for any tale and any moves. The
 
 - Proved: a sentence adds exactly one if it states the opposite of something that its reader already knew, and otherwise adds nothing. A giant's suspicion is the number of such sentences sent to it. It starts out knowing just how each animal is made, the week's weather and markets, and when and where it can come. It learns whatever is new in the letters that Hare sends it, and nothing else, and never unlearns anything.
 - Proved from those: a sentence that means "I have a trunk" always raises a doubt. So does one that contradicts an earlier sentence which the same giant didn't doubt, unless one of the two contradicts itself.
-- Only tested: that no sentence in the tellings contradicts itself, that each mention of Elephant's trunk in his news does give Hare away, and that the giants never lie.
+- Only tested: that no sentence in the tellings contradicts itself, that each mention of Elephant's own trunk in his news does give Hare away, and that the giants never lie.
 
 **The tug of war needs both giants at the same rope at the same hour.**
 
@@ -45,6 +45,21 @@ The proofs are about the game in site/src/rules, for any tale and any moves. The
 
 - Proved: a save that can be read whole is read as it is, with nothing to report.
 - Only tested: all that's done with a damaged save, which is tried with a slip at every character, that saves from before Redo can be read whole, and that the page opens what was read.
+
+**Every one of Weaverbird's tellings is won, spotless, by the week in its last hint.**
+
+- Checked on every call: a telling is handed out only once the game has played that week to a spotless tug of war. All that's proved is that the check can't be skipped.
+- Only tested, for all 999: that such a telling is found, that its win is at the meeting which the first hint names, and every rule below about its level, its puzzle and its letters. That the page lists that week is tested for seven numbers.
+
+**A number always gives the same telling, and nothing done in one changes another's week.**
+
+- Proved: changing one telling's week, posting in it and redoing in it leave every other week as it was. A post loses no found ending, and adds none to another telling.
+- Only tested: that the page makes its moves in the telling that's open, that starting over spares the others, and that the 999 tellings are still the ones that were first published.
+
+**Weaverbird's numbers come in order.**
+
+- Proved: 1 January 2027 is No. 1, and each date has the number after the day before's, going round. The counts of won and spotless numbers are those of the wins that were found. The numbers listed as begun are just the begun ones with no win, lowest first. The next number not yet won is the nearest other one, going round, and there's none only if all the others are won.
+- Only tested: reading the player's date, reading a number, when a week counts as begun, and that the cover and a win show these answers.
 
 **Starting over always asks first.**
 
@@ -81,6 +96,8 @@ They're numbered 1 to 999. A number settles the weather, the markets, the giants
 - A letter has three or four sentences of news. A giant never lies, never proposes what it would refuse, and never repeats its news within a telling. No two tellings have the same news, and at most a third of one's comes again in the next number.
 - The first hint names the day, hour and rope, and the second points out the trick. The third warns first, and then lists a whole spotless win from Monday. Hints cost nothing.
 
+A telling's trick is that the news alone can't settle the day, the hour or the rope: one of them in a gentle telling, up to two in a tricky one, and up to all three in a fiendish one. Hare has to send an agreement back, or else fish with a false offer for an answer whose "here", "your place" or "tomorrow" will mean the right thing. About a quarter of the harder ones meet a day early, since a giant refuses the last day.
+
 **Finding one**
 
 - Today's is on the cover. 1 January 2027 is No. 1, by the player's own calendar, and the numbers go round, forwards and backwards. At midnight the cover moves on, and an open telling stays open.
@@ -90,8 +107,9 @@ They're numbered 1 to 999. A number settles the weather, the markets, the giants
 **Progress**
 
 - Each number is a telling of its own, with its own week, Take back, Redo and best result, and all that's said below holds for it. Its endings count toward the six.
-- The cover counts the numbers that have been won, and those that were spotless. It links to those that are begun and have never been won, lowest first. One is begun while it has a day posted or a clipping pasted.
+- The cover counts the numbers that have been won, and those that were spotless. It links to those that are begun and have never been won, lowest first, with all but twelve folded away. One is begun while it has a day posted or a clipping pasted.
 - A win offers the next number not yet won, going round after 999, if there is one. Winning Tortoise's offers today's, even if that has been won.
+- Opening a telling or making a move has to take under half a second. That's only measured by hand. With all 999 played, the page loaded in 0.2 s, or up to 0.4 s if the save was damaged, and a move took up to 0.1 s.
 
 ## Take back and Redo
 
@@ -103,7 +121,7 @@ They're numbered 1 to 999. A number settles the weather, the markets, the giants
 ## A damaged save
 
 - Each telling's week that can be read is kept, and so is each found ending, even if the text as a whole is no longer JSON. If only what's kept for Redo is damaged, the week stays.
-- A notice says what was lost, with its telling where that's known, or that nothing could be read. It stays until it's dismissed.
+- A notice says what was lost, with its telling or its number where that's known, or that nothing could be read. It stays until it's dismissed.
 - Opening the page leaves the save untouched. The next move saves what was kept, and then the notice doesn't come back.
 - A number that only names no clipping is skipped without a notice, and so is a field with an unknown name.
 
@@ -118,8 +136,12 @@ They're numbered 1 to 999. A number settles the weather, the markets, the giants
 
 Under site/src, rules/ is the game, with no page in it, and tales/ has the letters, the epilogues and the save. play.stet is the state, views/ are the screens, and art/ is the SVG. A save holds only the numbers of the clippings sent each day, and is replayed through the rules.
 
-**The letters of these three tellings are fixed,** so saves need no migration. New letters belong in new tellings. tales/progress.tests fails if an edit changes what a save's numbers stand for in any of a hundred weeks of each telling.
+**The letters of the three handwritten tellings are fixed,** so saves need no migration. New letters belong in new tellings. tales/progress.tests fails if an edit changes what a save's numbers stand for in any of a hundred weeks of each telling.
+
+tales/weaverbird/ makes a telling from its number, each time that it's needed. plot.stet draws the meeting, the tricks and the weather from dice that the number sets. loom.stet lays down a winning week, and hides it among decoys, from 132 sentences of each giant's. weaver.stet has the game play that week, and draws again if it doesn't win.
+
+**Weaverbird's tellings are fixed too.** Adding a sentence, or changing the order in which the dice are thrown, would change nearly all of them, and weaver.tests then fails. A save writes a number twice, as in `{"weaverbird":"008-008"}`, so that a slip in one digit can't pass for another number.
 
 rules/meaning.stet and rules/history.stet are only for claims. They and the two models in the tests say again what the code works out, on purpose, so don't merge them with it. A new sentence may need its phrase added to tales/english.tests.
 
-The page uses Stet's look, icons, dialog, tabs, toasts and extra/sortable. It leaves out extra/undo, whose history isn't saved and couldn't outlast a stray cut, and tooltips, since a word's new meaning has to stay in view, on a phone too. The two warnings about the save are drawn in the page, since a toast or Stet's own notice would lie over it. What a giant knows is a few short lists, so there's no data table.
+The page uses Stet's look, icons, dialog, tabs, toasts and extra/sortable. It leaves out extra/undo, whose history isn't saved and couldn't outlast a stray cut, and tooltips, since a word's new meaning has to stay in view, on a phone too. The two warnings about the save are drawn in the page, since a toast or Stet's own notice would lie over it. What a giant knows is a few short lists, and the begun numbers are only links, so there's no data table. A number is typed and not chosen, so its field is a plain one.
