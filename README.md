@@ -115,14 +115,26 @@ A telling's trick is that the news alone can't settle the day, the hour or the r
 
 - Take back keeps what it takes. Redo undoes the latest one: the week is exactly as it was, with the next day's clippings pasted or with its ending, and no reading is shown.
 - Redo is offered just when a day is kept, and each of today's letters holds the same clippings, in the same order, as when that day was taken back. Posting those letters does the same, and shows the reading.
-- Posting different letters, or starting over, drops all that's kept for that telling. Nothing else does.
+- Posting different letters, starting over, or saying yes to a link's week drops all that's kept for that telling. Nothing else does.
 - What's kept is saved, and each telling has its own. It counts for nothing in the game, or on the cover.
+
+## Sharing a week
+
+Share is on the desk and on the ending. It shows a link, with a button that copies it and says whether that worked. Sharing changes nothing.
+
+- A link holds each posted day's letters and the clippings pasted today, all in order, and not what's kept for Redo. It's the telling's full address, followed by `&week=` and at most 120 letters and digits. It needs no server, and has to work in every later version.
+- Opening it puts that week on the desk, or shows its ending, with no reading. The week is saved as the player's own, to play on or take back. `&week=` then leaves the address, so a reload doesn't undo later moves.
+- Opening a link finds no ending and wins nothing. Posting or redoing the last day counts as usual.
+- **If the player has a different week in that telling, the link asks first,** as Start over does, since it would throw that week away. Anything posted, pasted or kept for Redo counts. A yes replaces the week and drops what's kept, and a no changes nothing. The ticket doesn't mention this case.
+- A link to the very week that's on the desk changes nothing, so the sender keeps Redo.
+- If what follows `&week=` has been cut short or altered, was made for another telling, or isn't a week that could be played, the telling opens as it would without it, and nothing is stored. A notice says that the link's week couldn't be read, until it's dismissed or the player leaves the telling.
+- With a missing or bad Weaverbird number, or no telling, `&week=` is ignored.
 
 ## A damaged save
 
 - Each telling's week that can be read is kept, and so is each found ending, even if the text as a whole is no longer JSON. If only what's kept for Redo is damaged, the week stays.
 - A notice says what was lost, with its telling or its number where that's known, or that nothing could be read. It stays until it's dismissed.
-- Opening the page leaves the save untouched. The next move saves what was kept, and then the notice doesn't come back.
+- Opening the page leaves the save untouched, unless a link brings a week, which counts as a move. The next move saves what was kept, and then the notice doesn't come back.
 - A number that only names no clipping is skipped without a notice, and so is a field with an unknown name.
 
 ## On the desk
