@@ -23,6 +23,9 @@ pub Week is Json
 // What's kept counts for nothing in the game.
 pub fn Week.replay(self, tale: Tale) -> Game { play(tale, @posted, @draft) }
 
+// The week as the desk shows it, without what's kept, or any move that the rules refuse.
+pub fn Week.as_played(self, tale: Tale) -> Week { Week.of(@replay(tale)) }
+
 fn play(tale: Tale, posted: [List<ClippingId>], draft: [ClippingId]) -> Game {
   var game = Game(tale)
   for ids in posted {
