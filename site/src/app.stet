@@ -7,7 +7,7 @@ import ./views/finale { Finale }
 import ./views/reading { Reading }
 
 // On any screen, a week is thrown away only once the player has said yes about that very telling.
-claim before play.throw_away(telling) { play.may_throw_away(telling) returned true }
+claim before play.throw_away(telling, _) { play.may_throw_away(telling, _) returned true }
 
 view Page() {
   // Each day's new letters are at the top of the page.

@@ -7,6 +7,7 @@ import ./rules/game { Letters }
 import ./rules/mailbag { ClippingId }
 import ./rules/week { Week }
 import ./rules/world { Day }
+import ./tales/link
 import ./tales/progress { Progress }
 import ./tales/salvage { Salvage }
 import ./tales/tellings { Telling, handwritten, numbered }
@@ -35,6 +36,30 @@ pub live has_bad_number = @asks_for_weaverbird and @chosen is none
 pub live telling = @chosen else Telling.grandmother
 pub live game = @progress.week(@telling).replay(@telling.tale())
 pub live can_redo = @progress.week(@telling).can_redo(@telling.tale())
+
+// The router doesn't tell a bare `&week` from `&week=`, and only the second makes a link.
+live link_code = if router.url.contains("&week=") { router.query("week") } else { none }
+live linked_week = link.week_in(try @chosen, try @link_code)
+pub live has_bad_link = @chosen is not none and @link_code is not none and @linked_week is none
+
+// Without this, a reload would bring the link's week back over the player's later moves.
+pub fn forget_link() { router.replace(@telling.address()) }
+
+task open_link {
+  restart on @chosen, @linked_week
+
+  week = @linked_week else return
+  open = @telling
+  if @progress.week(open).as_played(open.tale()) != week {
+    stop_reading()
+    is_adopted = @progress.week(open) == Week {} and @saved.change(it => it.adopt(open, week))
+    if not is_adopted and await may_throw_away(open, "Open the link’s week in place of yours?") {
+      throw_away(open, week)
+    }
+  }
+
+  forget_link()
+}
 
 // What was lost from a damaged save. A move saves over the damage, and leaves this to be read.
 pub var damage = find_damage()
@@ -117,18 +142,18 @@ pub fn redo() {
 
 pub fn start_over() {
   open = @telling
-  if await may_throw_away(open) { throw_away(open) }
+  if await may_throw_away(open, "Go back to Monday?") { throw_away(open, Week {}) }
 }
 
-fn may_throw_away(open: Telling) -> Bool {
+fn may_throw_away(open: Telling, question: Str) -> Bool {
   claim if result { dialog.confirm returned true }
 
   await dialog.confirm(
-    "Go back to Monday?",
+    question,
     detail: "Your letters in “{open.title()}” will be thrown away. You’ll keep the endings that you’ve found.",
     accept: "Throw them away",
     is_destructive: true,
   )
 }
 
-fn throw_away(open: Telling) { @saved.change(it => it.weeks[open] = Week {}) }
+fn throw_away(open: Telling, replacement: Week) { @saved.change(it => it.weeks[open] = replacement) }

@@ -34,6 +34,17 @@ fn with_week(take progress: Progress, telling: Telling, take week: Week) -> Prog
   progress
 }
 
+// Takes in a link's week, unless that would cost the player one. It finds no ending.
+pub fn Progress.adopt(edit self, telling: Telling, take week: Week) -> Bool {
+  claim result == ((old self).week(telling) == Week {})
+  claim if result { @week(telling) == old week } else { identical(self, old self) }
+  claim spares_other_weeks(old self, self, telling) and @found == old @found
+
+  if @week(telling) != Week {} { return false }
+  @weeks[telling] = week
+  true
+}
+
 // An ending stays found, even if its day is taken back.
 pub fn Progress.post(edit self, telling: Telling) {
   claim spares_other_weeks(old self, self, telling)

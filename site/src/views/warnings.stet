@@ -9,6 +9,9 @@ pub view Warnings() {
     if play.has_bad_number {
       <Warning text={range_notice} on.dismiss={router.replace("?")}/>
     }
+    if play.has_bad_link {
+      <Warning text="The link’s week couldn’t be read." on.dismiss={play.forget_link()}/>
+    }
     if play.damage is some(report) {
       <Warning text={report} on.dismiss={play.dismiss_damage()}/>
     }

@@ -1,0 +1,161 @@
+// Opening a link to a week.
+import json
+import test_tabs { BrowserTab, css, open_blank_tab, open_tab, role }
+import ./driving { cut, cut_first, name_of, open_telling, post, save_key, weaverbird }
+import ./rules/week { KeptDay, Week }
+import ./tales/link
+import ./tales/progress { Finding, Progress, winning_week }
+import ./tales/tellings { Telling, numbered }
+
+with test_tabs
+
+const unreadable: List<Text> = ["The link’s week couldn’t be read."]
+const question = "Open the link’s week in place of yours?"
+const tuesday = Week { posted: [[4, 6, 0, 2]], draft: [8] }
+
+fn link_to(telling: Telling, week: Week) -> Text {
+  "/?telling={name_of(telling)}&week={link.code_for(telling, week)}"
+}
+
+fn warnings(tab: BrowserTab) -> List<Text> { tab.texts(css("[role=alert] p")) }
+
+fn open_on(save: Str, address: Str) -> BrowserTab {
+  tab = open_blank_tab()
+  tab.store(:local, save_key, save)
+  tab.visit(address)
+  tab
+}
+
+fn saved(tab: BrowserTab) -> Progress {
+  json.decode<Progress>(tab.stored(:local, save_key) else panic("nothing was saved"))
+}
+
+const grandmothers_win = Finding { telling: :grandmother, ending: :tug_of_war, is_spotless: true }
+
+fn with_weeks(weeks: [(Telling, Week)]) -> Progress {
+  Progress { weeks: Map.of(weeks, entry => entry), found: [grandmothers_win] }
+}
+
+test "a link's week is saved, and neither a reload nor Back brings it back over later moves" {
+  tab = open_tab(link_to(:grandmother, tuesday))
+  expect saved(tab).week(:grandmother) == tuesday and tab.address() == "/?telling=grandmother"
+  expect tab.count(css("dialog")) == 0 and warnings(tab) == []
+  post(tab)
+  tab.reload()
+  tab.click("All tellings")
+  tab.back()
+  expect tab.is_visible("Post Wednesday’s letters") and tab.count(css("dialog")) == 0
+}
+
+test "a link leaves the other tellings and the endings as they were" {
+  weeks: List<(Telling, Week)> = [
+    (:grandmother, winning_week(:grandmother)),
+    (numbered(9), Week { posted: [[0]] }),
+  ]
+  won = winning_week(numbered(8))
+  tab = open_on(json.encode(with_weeks(weeks)), link_to(numbered(8), won))
+  expect tab.is_visible("The great tug of war") and tab.count(css("dialog")) == 0
+  expect saved(tab) == with_weeks(weeks + [(numbered(8), won)])
+  tab.click("All tellings")
+  expect tab.texts(css(".stamp"))[0] == "Spotless"
+  tab.click("No. 9")
+  expect tab.is_visible("Post Tuesday’s letters")
+}
+
+test "a link that's cut short or spoiled opens the telling with a notice, and stores nothing" {
+  set_time_limit(2m)
+  code = link.code_for(numbered(8), winning_week(numbered(8)))
+  tab = open_blank_tab()
+  for rest in List.filled_by(code.size, at => Text(code[..at])) + ["!!", "%", "%ff", "{code}."] {
+    tab.visit("/?telling={weaverbird(8)}&week={rest}")
+    expect tab.texts(css("h1")) == ["Weaverbird’s No. 8"] and warnings(tab) == unreadable
+    expect tab.is_visible("Post Monday’s letters") and tab.count(css(".hole")) == 0
+    expect tab.stored_keys(:local) == []
+  }
+
+  tab.click("Dismiss")
+  expect warnings(tab) == [] and tab.address() == "/?telling={weaverbird(8)}"
+}
+
+test "a bad link leaves the player's own week on the desk, or at its ending" {
+  (week, shown) =
+    each((tuesday, "Post Tuesday’s letters"), (winning_week(:grandmother), "The great tug of war"))
+
+  save = json.encode(with_weeks([(:grandmother, week)]))
+  tab = open_on(save, "/?telling=grandmother&week={link.code_for(:crocodile, Week {})}")
+  expect tab.is_visible(shown) and warnings(tab) == unreadable and tab.count(css("dialog")) == 0
+  expect tab.stored(:local, save_key) == save
+  tab.click("All tellings")
+  expect warnings(tab) == []
+}
+
+test "a link with a bad number, or no telling, shows the cover as it would without its week" {
+  out_of_range: List<Text> = ["Weaverbird’s tellings run from 1 to 999."]
+  (name, telling, notices) = each(
+    (weaverbird(1000), numbered(8), out_of_range),
+    ("weaverbird", numbered(8), out_of_range),
+    ("nobody", Telling.grandmother, List<Text>()),
+  )
+
+  tab = open_tab("/?telling={name}&week={link.code_for(telling, winning_week(telling))}")
+  expect tab.is_visible("Hare Handles the Mail") and warnings(tab) == notices
+  expect tab.stored_keys(:local) == []
+}
+
+test "an address that stops short of the equals sign isn't a link" {
+  tab = open_telling("grandmother&week")
+  expect tab.is_visible("Post Monday’s letters") and warnings(tab) == []
+}
+
+const kept_monday = KeptDay { sent: [0], next_draft: [] }
+
+test "a link asks before it takes the place of anything posted, pasted or kept" {
+  own = each(Week { posted: [[]] }, Week { draft: [0] }, Week { kept: [kept_monday] })
+  linked = if own.kept.is_empty() { each(tuesday, Week {}) } else { tuesday }
+  save = json.encode(with_weeks([(:grandmother, own), (:crocodile, own)]))
+  tab = open_on(save, link_to(:grandmother, linked))
+  expect tab.is_visible(question) and tab.has_text(css("dialog"), "“A Length of Rope”")
+  tab.reload()
+  tab.click("Cancel")
+  expect tab.stored(:local, save_key) == save and tab.address() == "/?telling=grandmother"
+  tab.visit(link_to(:grandmother, linked))
+  tab.click("Throw them away")
+  expect saved(tab) == with_weeks([(:grandmother, linked), (:crocodile, own)])
+  expect tab.count(css("dialog")) == 0 and tab.address() == "/?telling=grandmother"
+}
+
+test "a link to the week that's on the desk asks nothing, and leaves Redo" {
+  save = json.encode(with_weeks([(:grandmother, Week { draft: [0], kept: [kept_monday] })]))
+  tab = open_on(save, link_to(:grandmother, Week { draft: [0] }))
+  expect tab.count(css("dialog")) == 0 and tab.is_visible("Redo Monday")
+  expect tab.stored(:local, save_key) == save and tab.address() == "/?telling=grandmother"
+}
+
+test "other tabs show a link's week, and lose no move that they make while it's asking" {
+  same = open_telling("grandmother")
+  cut(same, ["foolish"])
+  same.click("Post Monday’s letters")
+  asking = open_tab(link_to(:grandmother, tuesday))
+  cut_first(open_telling("crocodile"))
+  expect same.is_visible(css(".night"))
+  asking.click("Throw them away")
+  expect same.count(css(".night")) == 0 and same.count(css(".hole")) == 5
+  expect saved(asking).week(:crocodile) == Week { draft: [0] }
+}
+
+test "a link that's opened on a damaged save says what was lost, and saves the rest" {
+  save = `{"weeks":[["tortoise",{"posted":[[0]]}],["crocodile",{"posted":[[-1]]}]]}`
+  tab = open_on(save, link_to(:grandmother, tuesday))
+  expect warnings(tab)
+    == ["Part of your save couldn’t be read. Lost: your week in “Your Place or Mine”."]
+  expect saved(tab).week(:grandmother) == tuesday and saved(tab).week(:tortoise).posted == [[0]]
+}
+
+test "a link's week can be played when nothing can be saved" {
+  tab = open_blank_tab()
+  tab.set_storage_full(true)
+  tab.visit(link_to(:grandmother, tuesday))
+  expect warnings(tab) == ["Your changes couldn't be saved on this device."]
+  post(tab)
+  expect tab.is_visible("Post Wednesday’s letters")
+}
