@@ -159,3 +159,11 @@ test "a link's week can be played when nothing can be saved" {
   post(tab)
   expect tab.is_visible("Post Wednesday’s letters")
 }
+
+test "a post from a tab that hasn't heard of a link's win wins nothing" {
+  tab = open_telling("grandmother")
+  linked = Progress { weeks: Map.of([Telling.grandmother], it => (it, winning_week(it))) }
+  tab.store(:local, save_key, json.encode(linked), is_heard: false)
+  tab.click("Post Monday’s letters")
+  expect saved(tab) == linked
+}

@@ -51,8 +51,15 @@ pub fn Progress.post(edit self, telling: Telling) {
   claim every finding in old @found { @found.has(finding) }
   claim every finding in @found { finding.telling == telling or (old @found).has(finding) }
 
+  // A link can end a week under a tab that still shows Post.
+  claim if (old self).week(telling).replay(telling.tale()).ending() is not none {
+    @found == old @found
+  }
+
   edit week = @week_to_change(telling)
+  was_over = week.replay(telling.tale()).ending() is not none
   week.post(telling.tale())
+  if was_over { return }
   game = week.replay(telling.tale())
   ending = game.ending() else return
   finding = Finding { telling, ending, is_spotless: game.is_spotless() }
