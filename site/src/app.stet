@@ -5,6 +5,9 @@ import ./views/cover { Cover }
 import ./views/desk { Desk }
 import ./views/finale { Finale }
 import ./views/reading { Reading }
+import ./views/share { BrowserCopier, Copier }
+
+with Copier = BrowserCopier {}
 
 // On any screen, a week is thrown away only once the player has said yes about that very telling.
 claim before play.throw_away(telling, _) { play.may_throw_away(telling, _) returned true }

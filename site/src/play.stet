@@ -156,4 +156,6 @@ fn may_throw_away(open: Telling, question: Str) -> Bool {
   )
 }
 
-fn throw_away(open: Telling, replacement: Week) { @saved.change(it => it.weeks[open] = replacement) }
+fn throw_away(open: Telling, replacement: Week) {
+  @saved.change(it => it.weeks[open] = replacement)
+}

@@ -6,9 +6,11 @@ import ../rules/ending { Ending }
 import ../rules/world { day_name }
 import ../tales/epilogue
 import ../today
+import ./share { ShareDialog }
 import ./warnings { Warnings }
 
 pub view Finale(ending: Ending) {
+  var is_sharing = false
   is_won = ending == :tug_of_war
 
   <Warnings/>
@@ -33,9 +35,11 @@ pub view Finale(ending: Ending) {
           <Icon name={icons.undo_2}/>
           "Take back {day_name(play.game.today - 1)}"
         </button>
+        <button on.click={@is_sharing = true}><Icon name={icons.share_2}/>"Share"</button>
         <button on.click={await play.start_over()}>"Start over"</button>
         <a class="button" href="?">"All tellings"</a>
       </footer>
     </article>
   </main>
+  if @is_sharing { <ShareDialog on.close={@is_sharing = false}/> }
 }

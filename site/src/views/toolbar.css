@@ -44,6 +44,8 @@ h1 {
     flex: 1;
     margin-inline-end: 0;
     font-size: 1.05rem;
+    line-height: 1.05;
+    white-space: normal;
   }
 
   .goal {

@@ -4,8 +4,9 @@ import ../play
 import ../rules/world { day_name }
 import ../tales/weaverbird/numbers { level_of }
 import ./help { HintsDialog, RulesDialog }
+import ./share { ShareDialog }
 
-type Sheet = rules | hints
+type Sheet = rules | hints | share
 
 pub view Toolbar() {
   var open: Sheet? = none
@@ -28,11 +29,15 @@ pub view Toolbar() {
     <button class="on-desk" aria-label="How to play" on.click={@open = :rules}>
       <Icon name={icons.book_open}/><span>"How to play"</span>
     </button>
+    <button class="on-desk" aria-label="Share" on.click={@open = :share}>
+      <Icon name={icons.share_2}/><span>"Share"</span>
+    </button>
     <button class="on-desk" aria-label="Start over" on.click={await play.start_over()}>
       <Icon name={icons.rotate_ccw}/><span>"Start over"</span>
     </button>
   </header>
   if @open == some(:rules) { <RulesDialog on.close={@open = none}/> }
+  if @open == some(:share) { <ShareDialog on.close={@open = none}/> }
   if @open == some(:hints) {
     <HintsDialog hints={tale.hints} solution={tale.solution} on.close={@open = none}/>
   }
