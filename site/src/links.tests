@@ -167,3 +167,14 @@ test "a post from a tab that hasn't heard of a link's win wins nothing" {
   tab.click("Post Monday’s letters")
   expect saved(tab) == linked
 }
+
+test "going Back from a link's question changes nothing, and Forward asks again" {
+  save = json.encode(with_weeks([(:crocodile, Week { draft: [0] })]))
+  tab = open_on(save, "/")
+  tab.visit(link_to(:crocodile, Week { posted: [[]] }))
+  expect tab.is_visible(question)
+  tab.back()
+  expect tab.address() == "/" and tab.count(css("dialog")) == 0
+  tab.forward()
+  expect tab.is_visible(question) and tab.stored(:local, save_key) == save
+}
