@@ -2,7 +2,7 @@
 
 A puzzle of scissors and paste. Hare has challenged Elephant and Hippo to a tug of war and can't write a word, so you answer each giant with sentences cut from the other's letters. "I", "you", "here" and "tomorrow" change their meaning on the way. There are six endings, and three tellings of the tale that are written by hand, each harder than the last. Weaverbird has 999 more, and tells a new one every day.
 
-Choose a sentence to cut it out, read the pencil notes under it, and post the day's letters. Get both giants cross, and to the same rope at the same hour. You can take back any day and redo it, and your progress is kept in the browser.
+Choose a sentence to cut it out, read the pencil notes under it, and post the day's letters. Get both giants cross, and to the same rope at the same hour. You can take back any day and redo it, and your progress is kept in the browser. Share gives a link that hands your week to a friend, or to another device.
 
     stet run --watch    # serves it at http://127.0.0.1:8080, with Node 22.15 or later
     stet prove          # proves the claims
@@ -13,7 +13,7 @@ It's written in Stet, whose pages are experimental. It has been tried only in Ch
 
 ## The rules that it keeps
 
-The proofs are about the game in site/src/rules, for any tale and any moves, and about the progress that's saved. They begin at a sentence's meaning, which is written by hand beside its English, and apart from starting over they stop at the page. They say nothing of a call that panics, as it would if a count of days overflowed. One rule is left to a check at run time, which is that Weaverbird's last hint wins.
+The proofs are about the game in site/src/rules, for any tale and any moves, and about the progress that's saved. They begin at a sentence's meaning, which is written by hand beside its English, and apart from throwing a week away they stop at the page. They say nothing of a call that panics, as it would if a count of days overflowed. Two rules are left to a check at run time: that Weaverbird's last hint wins, and that a link's week could have been played.
 
 **Every sentence sent is an exact clipping, and each clipping is used once.** If a giant writes the same words on two nights, those are two clippings.
 
@@ -61,10 +61,25 @@ The proofs are about the game in site/src/rules, for any tale and any moves, and
 - Proved: 1 January 2027 is No. 1, and each date has the number after the day before's, going round. The counts of won and spotless numbers are those of the wins that were found. The numbers listed as begun are just the begun ones with no win, lowest first. The next number not yet won is the nearest other one, going round, and there's none only if all the others are won.
 - Only tested: reading the player's date, reading a number, when a week counts as begun, and that the cover and a win show these answers.
 
-**Starting over always asks first.**
+**A link gives exactly the week that it was made from, on any device.**
 
-- Proved: on any screen, Start over throws a week away only after a yes to a question about that telling. This rests on Stet's experimental model of pages.
-- Only tested: that nothing else empties a week.
+- Proved: if the rules replay a week unchanged, and its clippings' numbers are below 255, then what's written after `&week=` reads back as that very week, in that telling. Cut short anywhere, it gives no week in any telling.
+- Only tested: that the weeks which people play meet both conditions, that no telling's fullest week needs over 120 letters and digits, that the form is still the one that was first published, and that an altered link is refused. So is all that the page does to show, copy and open a link.
+
+**No link gives a week that couldn't have been played.**
+
+- Checked on every call: a link's week is replayed through the rules, and refused unless every move stands. All that's proved is that the check can't be skipped, and that the week has nothing kept for Redo.
+- Only tested: that the check agrees with making the moves one at a time.
+
+**Opening a link finds no ending. Saves, and addresses without `&week=`, open as they did before there were links.**
+
+- Proved: taking a link's week into an untouched telling changes no other week and no found ending. A post in a week that's already over finds nothing.
+- Only tested: the same for a link that replaces a week, that posting or redoing its last day counts, and that saves and addresses open as they did.
+
+**Starting over always asks first, and so does a link that would replace a week.**
+
+- Proved: on any screen, Start over or a link throws a week away only after a yes to a question about that telling. This rests on Stet's experimental model of pages. The step that takes a link in without asking does so only where nothing is posted, pasted or kept.
+- Only tested: that nothing else empties or replaces a week.
 
 These are only tested too: saving and reordering, each telling's weather, refusals and patience, that each can be won with no suspicion, and all that the page shows, including that it shows the ending which the rules chose. rules/model.tests plays whole weeks against a plain model whose giants read the English.
 
@@ -109,7 +124,7 @@ A telling's trick is that the news alone can't settle the day, the hour or the r
 - Each number is a telling of its own, with its own week, Take back, Redo and best result, and all that's said below holds for it. Its endings count toward the six.
 - The cover counts the numbers that have been won, and those that were spotless. It links to those that are begun and have never been won, lowest first, with all but twelve folded away. One is begun while it has a day posted or a clipping pasted.
 - A win offers the next number not yet won, going round after 999, if there is one. Winning Tortoise's offers today's, even if that has been won.
-- Opening a telling or making a move has to take under half a second. That's only measured by hand. With all 999 played, the page loaded in 0.2 s, or up to 0.4 s if the save was damaged, and a move took up to 0.1 s.
+- Opening a telling or making a move has to take under half a second. That's only measured by hand. With all 999 played, the page loaded in 0.2 s, or up to 0.4 s if the save was damaged, and a move took up to 0.1 s. Opening a link took under 0.2 s.
 
 ## Take back and Redo
 
@@ -154,6 +169,8 @@ tales/weaverbird/ makes a telling from its number, each time that it's needed. p
 
 **Weaverbird's tellings are fixed too.** Adding a sentence, or changing the order in which the dice are thrown, would change nearly all of them, and weaver.tests then fails. A save writes a number twice, as in `{"weaverbird":"008-008"}`, so that a slip in one digit can't pass for another number.
 
+**The form of a link is fixed as well.** tales/link.stet writes each clipping's number as two hex digits, with `ff` between days, then a CRC-32 that covers the telling too, and a closing `z`. A later form has to end in another letter, and leave this one readable. link.tests holds links that must always open.
+
 rules/meaning.stet and rules/history.stet are only for claims. They and the two models in the tests say again what the code works out, on purpose, so don't merge them with it. A new sentence may need its phrase added to tales/english.tests.
 
-The page uses Stet's look, icons, dialog, tabs, toasts and extra/sortable. It leaves out extra/undo, whose history isn't saved and couldn't outlast a stray cut, and tooltips, since a word's new meaning has to stay in view, on a phone too. The two warnings about the save are drawn in the page, since a toast or Stet's own notice would lie over it. What a giant knows is a few short lists, and the begun numbers are only links, so there's no data table. A number is typed and not chosen, so its field is a plain one.
+The page uses Stet's look, icons, dialog, tabs, toasts and extra/sortable. It leaves out extra/undo, whose history isn't saved and couldn't outlast a stray cut, and tooltips, since a word's new meaning has to stay in view, on a phone too. The warnings about the save and the address are drawn in the page, since a toast or Stet's own notice would lie over it. What a giant knows is a few short lists, and the begun numbers are only links, so there's no data table. A number is typed and not chosen, so its field is a plain one. A link is in a plain field too, and not in extra/code_view, since it isn't code and a refused copy needs words of its own. The clipboard is behind a port, so that a test can have it refuse.
