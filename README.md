@@ -13,7 +13,13 @@ It's written in Stet, whose pages are experimental. It has been tried only in Ch
 
 ## The rules that it keeps
 
-The proofs are about the game in site/src/rules, for any tale and any moves, and about the progress that's saved. They begin at a sentence's meaning, which is written by hand beside its English, and apart from throwing a week away they stop at the page. They say nothing of a call that panics, as it would if a count of days overflowed. Two rules are left to a check at run time: that Weaverbird's last hint wins, and that a link's week could have been played.
+The proofs cover the rules of play, for any tale and any moves, and what a move does to your progress. They all leave these things out:
+
+- **The English.** They start from each sentence's meaning, which is written by hand beside its words.
+- **Rebuilding a week.** After each move, the page writes your week down as a list of clippings, and plays it again from Monday. That this keeps every clipping, on its day and in its order, is only tested.
+- **The browser's storage.** They say nothing of a save that fails, or of two tabs that save at the same moment. Either can lose a week, as REVIEWS.md shows.
+- **The page.** What it shows, and what its buttons do, is only tested, apart from asking before it throws a week away.
+- **Crashes.** They say nothing of a call that panics, as it would if a count of days overflowed.
 
 **Every sentence sent is an exact clipping, and each clipping is used once.** If a giant writes the same words on two nights, those are two clippings.
 
@@ -33,18 +39,18 @@ The proofs are about the game in site/src/rules, for any tale and any moves, and
 
 **The tug of war needs both giants at the same rope at the same hour.**
 
-- Proved: this ending comes exactly when both have agreed to today, the same hour and the same rope, both are fit to pull, and neither has seen through the trick. If all that holds but the tempers, they become friends. The other four endings are proved as exactly, and a week is spotless just when no sentence was doubted. A giant agrees to a proposal exactly when it suits and, if it's a day, is still to come in the story. It never plans on anything that it refuses, or that Hare didn't propose to it. Its temper follows from the insults and kindnesses that it has read.
+- Proved: this ending comes exactly when both have agreed to today, the same hour and the same rope, both are fit to pull, and neither has seen through the trick. If all that holds but the tempers, they become friends. Each of the other four endings also comes exactly when its own conditions hold. A week is spotless just when no sentence was doubted. A giant agrees to a proposal exactly when it suits and, if it's a day, is still to come in the story. It never plans on anything that it refuses, or that Hare didn't propose to it. Its temper follows from the insults and kindnesses that it has read.
 - Only tested: that a plan is kept from one day to the next, or its day forgotten, when it should be, and that the answer which a giant is shown giving is the one that it gave.
 
 **Take back and then Redo leaves the week exactly as it was.**
 
-- Proved: straight after a Take back, a week can be redone, and that gives back its posted days, its pasted clippings and what was kept before, less any moves in a damaged save that the rules refused. Cutting, peeling off and reordering leave what's kept alone, and a post that isn't a Redo drops it.
-- Only tested: that a week which was played has no such refused moves, when Redo is offered once the letters have been touched, that starting over drops what's kept, and that the buttons make these moves.
+- Proved: Redo is possible straight after a Take back, and undoes it. It gives back the posted days and pasted clippings as Take back rebuilt them, and all that was kept for Redo before. Cutting, peeling off and reordering leave what's kept alone, and a post that isn't a Redo drops it.
+- Only tested: that the rebuilt week is the one that you played, when Redo is offered once the letters have been touched, and that starting over drops what's kept.
 
 **Damage to one telling's save never costs another's week, or a found ending. Every save that could be read before still opens as it did.**
 
-- Proved: a save that can be read whole is read as it is, with nothing to report.
-- Only tested: all that's done with a damaged save, which is tried with a slip at every character, that saves from before Redo can be read whole, and that the page opens what was read.
+- Proved: a save that can be read whole is read as it is, with no notice. That includes one with a misspelled field, whose contents are then lost, even if they're all the weeks or all the endings.
+- Only tested: all that's done with any other damaged save, that saves from before Redo can be read whole, and that the page opens what was read. A slip is tried at every character, to see that the other weeks and endings are kept.
 
 **Every one of Weaverbird's tellings is won, spotless, by the week in its last hint.**
 
@@ -58,12 +64,12 @@ The proofs are about the game in site/src/rules, for any tale and any moves, and
 
 **Weaverbird's numbers come in order.**
 
-- Proved: 1 January 2027 is No. 1, and each date has the number after the day before's, going round. The counts of won and spotless numbers are those of the wins that were found. The numbers listed as begun are just the begun ones with no win, lowest first. The next number not yet won is the nearest other one, going round, and there's none only if all the others are won.
-- Only tested: reading the player's date, reading a number, when a week counts as begun, and that the cover and a win show these answers.
+- Proved: 1 January 2027 is No. 1, and each date has the number after the day before's, going round. The counts of won and spotless numbers agree with the wins that have been recorded. The numbers listed as begun are just the begun ones with no win, lowest first. The next number not yet won is the nearest other one, going round, and there's none only if all the others are won.
+- Only tested: recording a win and whether it was spotless, reading the player's date, reading a number, when a week counts as begun, and that the cover and a win show these answers.
 
 **A link gives exactly the week that it was made from, on any device.**
 
-- Proved: if the rules replay a week unchanged, and its clippings' numbers are below 255, then what's written after `&week=` reads back as that very week, in that telling. Cut short anywhere, it gives no week in any telling.
+- Proved: what's written after `&week=` reads back as that very week, in that telling, on two conditions: rebuilding the week doesn't change it, and its clippings' numbers are below 255. Cut short anywhere, it gives no week in any telling.
 - Only tested: that the weeks which people play meet both conditions, that no telling's fullest week needs over 120 letters and digits, that the form is still the one that was first published, and that an altered link is refused. So is all that the page does to show, copy and open a link.
 
 **No link gives a week that couldn't have been played.**
@@ -78,10 +84,10 @@ The proofs are about the game in site/src/rules, for any tale and any moves, and
 
 **Starting over always asks first, and so does a link that would replace a week.**
 
-- Proved: on any screen, Start over or a link throws a week away only after a yes to a question about that telling. This rests on Stet's experimental model of pages. The step that takes a link in without asking does so only where nothing is posted, pasted or kept.
-- Only tested: that nothing else empties or replaces a week.
+- Proved: on any screen, Start over or a link throws a week away only after you've said yes to a question. This rests on Stet's experimental model of pages. A link's week is taken in without asking only where nothing is posted, pasted or kept for Redo.
+- Only tested: that the question names the right telling, and that nothing else empties or replaces a week.
 
-These are only tested too: saving and reordering, each telling's weather, refusals and patience, that each can be won with no suspicion, and all that the page shows, including that it shows the ending which the rules chose. rules/model.tests plays whole weeks against a plain model whose giants read the English.
+These are only tested too: saving and reordering, each telling's weather, refusals and patience, that each can be won with no suspicion, and that the ending which is shown and recorded is the one that the rules chose. rules/model.tests plays whole weeks against a plain model whose giants read the English.
 
 ## Where the brief was silent
 
