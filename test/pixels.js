@@ -26,7 +26,8 @@ async function look(png) {
 
   const differ = (a, b) => a.some((part, i) => Math.abs(part - b[i]) >= 100)
   const isShown = element => element.checkVisibility({ visibilityProperty: true })
-  const all = selector => [...screen.querySelectorAll(selector)].filter(isShown)
+  const all = selector => [...document.querySelectorAll(selector)]
+    .filter(element => screen.contains(element) && isShown(element))
 
   // Each word that's in sight, with its middle, which is clear of its neighbors and any underline.
   function* wordsIn(element) {
@@ -59,6 +60,8 @@ async function look(png) {
 
   return {
     legible: selector => words(selector, true).join(" "),
+    illegible: selector => words(selector, false).join(" "),
+    unmarked: selector => all(selector).length - standingOut(selector).length,
     marked: selector => standingOut(selector).map(element => element.textContent),
     inks,
   }
