@@ -7,6 +7,7 @@ Choose a sentence to cut it out, read the pencil notes under it, and post the da
     stet run --watch    # serves it at http://127.0.0.1:8080, with Node 22.15 or later
     stet prove          # proves the claims
     stet test           # runs the tests, some of them in Chromium
+    stet test --scripts # also runs those in test/, which need Python 3
     stet release        # writes the site to site/dist
 
 It's written in Stet, whose pages are experimental. It has been tried only in Chromium.
@@ -164,6 +165,7 @@ Share is on the desk and on the ending. It shows a link, with a button that copi
 - If saving fails, a warning says so, until it's dismissed or a save works. Neither it nor the notice of a damaged save covers Post, Take back or Redo.
 - Another tab closes a reading only by changing which days are posted in that telling, or what was sent on them.
 - A window that shows one giant at a time keeps both giants' agreed day, hour and rope in view as the letters scroll.
+- In high contrast, dark or light, every word can be read, the marked words are highlighted and underlined, and the tempers and today show. test/high_contrast.py checks screenshots of each screen, with Chromium's forced colors. It hasn't been tried on Windows itself.
 
 ## The code
 

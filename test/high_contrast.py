@@ -49,7 +49,8 @@ def play_a_day(tab):
     tab.click(".night .primary")
     ask = look(tab)
     expect("the calendar marks", [day[:3] for day in ask("marked", ".calendar li")], ["Tue"])
-    expect("the tempers are", [temper_shown(ask, giant) for giant in ["elephant", "hippo"]], [0, 1])
+    # Both begin this telling a step toward cross.
+    expect("the tempers are", [temper_shown(ask, giant) for giant in ["elephant", "hippo"]], [1, 2])
     tab.visit("/?telling=tortoise")
     words = "I might fit you in in three days"
     expect_sentence(look(tab), line("might fit"), words, ["I", "you", "in three days"])

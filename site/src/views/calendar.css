@@ -27,6 +27,14 @@ li[aria-current="date"] {
   color: var(--ink);
 }
 
+@media (forced-colors: active) {
+  li[aria-current="date"] {
+    forced-color-adjust: none;
+    background: CanvasText;
+    color: Canvas;
+  }
+}
+
 .signs {
   display: flex;
   gap: 0.25rem;

@@ -5,6 +5,18 @@ mark {
   color: inherit;
 }
 
+/* High contrast drops the gradient. Left to adjust a mark, it would also put its black letters on
+   a plate of the page's own color. Yellow is faint on white, so there's a line too. */
+@media (forced-colors: active) {
+  mark {
+    forced-color-adjust: none;
+    padding-inline: 0.12em;
+    background: Mark;
+    color: MarkText;
+    text-decoration: underline;
+  }
+}
+
 .strip {
   padding: 0.4rem 0.7rem;
   background: var(--paper);

@@ -5,6 +5,14 @@
   background: radial-gradient(circle at 50% 0, #3a4675, #17213f 70%);
 }
 
+/* High contrast drops the gradient, and the desk would show through. */
+@media (forced-colors: active) {
+  .night {
+    border: 1px solid;
+    background: Canvas;
+  }
+}
+
 .night::backdrop {
   background: rgb(10 14 32 / 0.85);
   backdrop-filter: blur(5px);

@@ -53,6 +53,11 @@ time { font-weight: 700 }
   background: var(--kraft);
 }
 
+/* The handle is drawn in the color of the text, which high contrast doesn't change for it. */
+@media (forced-colors: active) {
+  .reply :global(.sortable-handle) { color: CanvasText }
+}
+
 .pasted {
   display: grid;
   flex: 1;

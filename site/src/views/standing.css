@@ -103,3 +103,9 @@ header button { font-size: inherit }
 .reading { font-weight: 700 }
 .fond { color: var(--rose) }
 .cross { color: var(--alarm) }
+
+/* High contrast paints a background only in one of its own colors, and doesn't recolor an icon. */
+@media (forced-colors: active) {
+  .scale i, .scale .here { background: CanvasText }
+  .fond, .cross { color: CanvasText }
+}
