@@ -1,0 +1,75 @@
+// Several tabs play at random while storage fills and empties, against a plain model.
+import json
+import random
+import test_tabs { BrowserTab, css, open_tab, role, wait }
+import ./driving { post, save_key }
+import ./tales/progress { Progress }
+import ./tales/tellings { Telling }
+
+with test_tabs
+
+// No letters are sent, so a week is just its count of posted days. `turn` is when it last moved.
+data Standing { days: Int = 0, turn: Int = 0 }
+
+// What has been saved, or what one tab has done.
+data Record { weeks: Map<Telling, Standing> = Map(), ended: Set<Telling> = Set() }
+
+fn Record.standing(self, telling: Telling) -> Standing { @weeks.get(telling) else Standing {} }
+
+// Each telling's later week, and every ending.
+fn Record.joined(self, other: Record) -> Record {
+  var both = copy self
+  for telling, standing in other.weeks {
+    if standing.turn > both.standing(telling).turn { both.weeks[telling] = standing }
+  }
+
+  for telling in other.ended { both.ended.add(telling) }
+  both
+}
+
+// Each of these, with the count of silent days that ends it.
+const in_play: List<(Telling, Int)> = [(:grandmother, 3), (:crocodile, 4), (:tortoise, 5)]
+
+// This doesn't load the page again, so the tab keeps whatever it hasn't saved.
+fn go_to(tab: BrowserTab, telling: Telling) {
+  if tab.address() != "/" and tab.address() != "/?" { tab.click("All tellings") }
+  wait(1s)
+  tab.click(css(".tellings a", showing: telling.title()))
+}
+
+fn expect_saved(tab: BrowserTab, wanted: Record) {
+  saved = json.decode<Progress>(tab.stored(:local, save_key) else "\{}")
+  for (telling, _) in in_play {
+    expect saved.week(telling).posted.size == wanted.standing(telling).days
+    expect saved.found.any(finding => finding.telling == telling) == wanted.ended.has(telling)
+  }
+}
+
+test "with room, a move saves all that its tab has done, and undoes nothing later of another's" {
+  set_time_limit(3m)
+  var dice = random.new(each(0..8))
+  tabs = List.filled_by(3, _ => open_tab("/"))
+  var saved = Record {}, done = List.filled(tabs.size, Record {}), is_full = false
+  for turn in 1..=30 {
+    if dice.below(3) == 0 { is_full = not is_full }
+    for tab in tabs { tab.set_storage_full(is_full) }
+    mover = dice.below(tabs.size)
+    tab = tabs[mover]
+    (telling, last) = in_play[dice.below(in_play.size)]
+    go_to(tab, telling)
+    var days = saved.joined(done[mover]).standing(telling).days
+    if days == last or (days > 0 and dice.below(5) == 0) {
+      tab.click("Take back {["Monday", "Tuesday", "Wednesday", "Thursday", "Friday"][days - 1]}")
+      days -= 1
+    } else {
+      post(tab)
+      days += 1
+    }
+
+    done[mover].weeks[telling] = Standing { days, turn }
+    if days == last { done[mover].ended.add(telling) }
+    if not is_full { saved = saved.joined(done[mover]) }
+    expect_saved(tab, saved)
+    expect tab.is_visible(role(:alert)) == is_full
+  }
+}
