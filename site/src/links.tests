@@ -26,8 +26,10 @@ fn open_on(save: Str, address: Str) -> BrowserTab {
   tab
 }
 
+// The weeks and the endings, without the times of their moves.
 fn saved(tab: BrowserTab) -> Progress {
-  json.decode<Progress>(tab.stored(:local, save_key) else panic("nothing was saved"))
+  save = json.decode<Progress>(tab.stored(:local, save_key) else panic("nothing was saved"))
+  Progress { ..save, moved: Map() }
 }
 
 const grandmothers_win = Finding { telling: :grandmother, ending: :tug_of_war, is_spotless: true }

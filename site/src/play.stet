@@ -8,6 +8,7 @@ import ./rules/mailbag { ClippingId }
 import ./rules/week { Week }
 import ./rules/world { Day }
 import ./tales/link
+import ./tales/moves { Moves }
 import ./tales/progress { Progress }
 import ./tales/salvage { Salvage }
 import ./tales/tellings { Telling, handwritten, numbered }
@@ -15,15 +16,44 @@ import ./tales/weaverbird/numbers { parse_number }
 
 const save_key = "hare-handles-the-mail"
 
-live saved = storage.slot(
+// After a failed save, a slot stops hearing other tabs. So the page only writes through this one,
+// and reads the save for itself.
+live slot = storage.slot(
   save_key,
   Progress {},
   from_text: text => Salvage.of(text).rescued(),
   shows_notice: false,
-  on.outside_change: hear_other_tab(),
 )
 
-pub live progress = @saved.value
+live other_tabs = storage.watch(save_key, on.outside_change: hear_other_tab())
+
+// The moves that haven't been saved.
+var own_moves = Moves()
+var known_text = Storage.get(:local, save_key)
+
+pub var progress = @slot.value
+
+// Shows the save as it is now, with this tab's own moves, and returns it without them.
+fn catch_up() -> Progress {
+  text = Storage.get(:local, save_key)
+  salvage = text.map(it => Salvage.of(it)) else Salvage {}
+  if text != @known_text and salvage.report() is some(report) { @damage = report }
+  @known_text = text
+  @progress = @own_moves.added_to(salvage.progress)
+  salvage.progress
+}
+
+// Makes a move in one telling, and saves it with any earlier ones that couldn't be.
+fn change<R: Owned, E>(open: Telling, make_move: pure fn(edit Progress) -> R fails E) -> R fails E {
+  saved = catch_up()
+  outcome = make_move(edit @progress)
+  @own_moves.note(open, edit @progress, saved, Clock.now())
+  @slot.set(@progress)
+  @known_text = Storage.get(:local, save_key)
+  if not @slot.has_failed { @own_moves = Moves() }
+  outcome
+}
+
 live asks_for_weaverbird = router.query("telling") == "weaverbird"
 
 pub live chosen = if @asks_for_weaverbird {
@@ -52,7 +82,7 @@ task open_link {
   open = @telling
   if @progress.week(open).as_played(open.tale()) != week {
     stop_reading()
-    is_adopted = @progress.week(open) == Week {} and @saved.change(it => it.adopt(open, week))
+    is_adopted = @progress.week(open) == Week {} and change(open, it => it.adopt(open, week))
     if not is_adopted and await may_throw_away(open, "Open the link’s week in place of yours?") {
       throw_away(open, week)
     }
@@ -62,20 +92,18 @@ task open_link {
 }
 
 // What was lost from a damaged save. A move saves over the damage, and leaves this to be read.
-pub var damage = find_damage()
-
-fn find_damage() -> Text? { Salvage.of(try Storage.get(:local, save_key)).report() }
+pub var damage = Salvage.of(try @known_text).report()
 
 pub fn dismiss_damage() { @damage = none }
 
 var is_failure_dismissed = false
-pub live warns_of_failure = @saved.has_failed and not @is_failure_dismissed
+pub live warns_of_failure = @slot.has_failed and not @is_failure_dismissed
 
 pub fn dismiss_failure() { @is_failure_dismissed = true }
 
 // Once a save has worked, the next failure is news again.
 task forget_dismissal {
-  restart on @saved.has_failed
+  restart on @slot.has_failed
 
   @is_failure_dismissed = false
 }
@@ -93,7 +121,7 @@ pub fn start_reading(night: Day) {
 pub fn stop_reading() { @reading = none }
 
 fn hear_other_tab() {
-  if find_damage() is some(report) { @damage = report }
+  _ = catch_up()
   if @game.letters_sent() != @sent_when_reading_began { stop_reading() }
 }
 
@@ -106,7 +134,7 @@ task leave_reading {
 
 pub fn snip(id: ClippingId) {
   open = @telling
-  @saved.change(it => it.week_to_change(open).snip(open.tale(), id)) catch e {
+  change(open, it => it.week_to_change(open).snip(open.tale(), id)) catch e {
     // The other refusals mean that another tab got there first, which the desk now shows.
     if e == :letter_full {
       toasts.show("That letter is full. Peel a clipping off to make room.", kind: :warning)
@@ -116,28 +144,28 @@ pub fn snip(id: ClippingId) {
 
 pub fn put_back(id: ClippingId) {
   open = @telling
-  @saved.change(it => it.week_to_change(open).put_back(id))
+  change(open, it => it.week_to_change(open).put_back(id))
 }
 
 pub fn reorder(id: ClippingId, before: ClippingId?) {
   open = @telling
-  @saved.change(it => it.week_to_change(open).reorder(id, before))
+  change(open, it => it.week_to_change(open).reorder(id, before))
 }
 
 pub fn post() {
   open = @telling
-  @saved.change(it => it.post(open))
+  change(open, it => it.post(open))
   start_reading(@game.today - 1)
 }
 
 pub fn take_back() {
   open = @telling
-  @saved.change(it => it.week_to_change(open).take_back(open.tale()))
+  change(open, it => it.week_to_change(open).take_back(open.tale()))
 }
 
 pub fn redo() {
   open = @telling
-  @saved.change(it => it.redo(open))
+  change(open, it => it.redo(open))
 }
 
 pub fn start_over() {
@@ -156,6 +184,4 @@ fn may_throw_away(open: Telling, question: Str) -> Bool {
   )
 }
 
-fn throw_away(open: Telling, replacement: Week) {
-  @saved.change(it => it.weeks[open] = replacement)
-}
+fn throw_away(open: Telling, replacement: Week) { change(open, it => it.weeks[open] = replacement) }

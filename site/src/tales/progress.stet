@@ -8,8 +8,21 @@ import ./weaverbird/numbers { Number, all_numbers, last_number }
 pub data Finding { telling: Telling, ending: Ending, is_spotless: Bool }
 pub Finding is Json
 
-pub data Progress { weeks: Map<Telling, Week> = Map(), found: List<Finding> = [] }
+// `moved` has the time of each telling's latest move. It goes by the telling's address, since the
+// search of a damaged save would take a name for the start of a week.
+pub data Progress {
+  weeks: Map<Telling, Week> = Map(),
+  found: List<Finding> = [],
+  moved: Map<Text, Moment> = Map(),
+}
+
 pub Progress is Json
+
+pub fn Progress.time_of(self, telling: Telling) -> Moment? { @moved.get("{telling.address()}") }
+
+pub fn Progress.set_time(edit self, telling: Telling, at: Moment) {
+  @moved["{telling.address()}"] = at
+}
 
 pub fn Progress.week(self, telling: Telling) -> Week { @weeks.get(telling) else Week {} }
 

@@ -107,6 +107,13 @@ fn full_save() -> Progress {
   }
 }
 
+test "damage to the times of the moves costs no week or ending, and none is said to be lost" {
+  var timed = full_save()
+  for telling in samples { timed.set_time(telling, Moment.epoch()) }
+  salvage = Salvage.of(json.encode(timed).replace("1970", each("x", "\"", "}")))
+  expect salvage.progress == full_save() and salvage.losses.keys().all(loss => loss == :unknown)
+}
+
 test "a spaced-out save with a stray comma loses none of Weaverbird's" {
   expect Salvage.of(",{json.pretty(json.encode(full_save()))}").progress == full_save()
 }

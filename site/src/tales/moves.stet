@@ -1,0 +1,55 @@
+// What one tab has done, to add to a save that doesn't have it.
+import ../rules/week { Week }
+import ./progress { Finding, Progress }
+import ./tellings { Telling }
+
+// The tab's latest move in a telling. `replaced` has the saved weeks that it has played over.
+data Move { week: Week, at: Moment, replaced: List<Week> }
+
+pub type Moves { latest: Map<Telling, Move>, found: List<Finding> }
+
+pub fn Moves.new() -> Moves { Moves { latest: Map(), found: [] } }
+
+// Notes a move that has just been made in `progress`, and gives it its time there.
+pub fn Moves.note(
+  edit self,
+  telling: Telling,
+  edit progress: Progress,
+  saved: Progress,
+  now: Moment,
+) {
+  // It comes after the saved move, even if the clock has been put back.
+  at = if saved.time_of(telling) is some(earlier) { max(now, earlier + 1ms) } else { now }
+  progress.set_time(telling, at)
+  edit move = @latest.get_or_insert(telling, Move { week: Week {}, at, replaced: [] })
+  move.week = progress.week(telling)
+  move.at = at
+  if not move.replaced.has(saved.week(telling)) { move.replaced.push(saved.week(telling)) }
+  add_new(edit @found, progress.found.filter(finding => finding.telling == telling))
+}
+
+// The save, with this tab's endings, and its week wherever no other tab has moved since.
+pub fn Moves.added_to(self, saved: Progress) -> Progress {
+  var progress = copy saved
+  for telling, move in @latest {
+    if move.is_missing_from(saved, telling) {
+      progress.weeks[telling] = move.week
+      progress.set_time(telling, move.at)
+    }
+  }
+
+  add_new(edit progress.found, @found)
+  progress
+}
+
+// Damage, or an older version of the page, can leave a week with no time. That may be another tab's
+// later one, so it's kept unless this tab has played over it.
+fn Move.is_missing_from(self, saved: Progress, telling: Telling) -> Bool {
+  if saved.time_of(telling) is some(at) { at < @at } else { @replaced.has(saved.week(telling)) }
+}
+
+fn add_new(edit found: List<Finding>, others: [Finding]) {
+  for finding in others {
+    if not found.has(finding) { found.push(finding) }
+  }
+}
