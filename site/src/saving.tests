@@ -2,7 +2,9 @@
 import json
 import random
 import test_tabs { BrowserTab, css, open_tab, role, wait }
-import ./driving { post, save_key }
+import ./driving { open_telling, post, save_key }
+import ./rules/week { Week }
+import ./tales/link
 import ./tales/progress { Progress }
 import ./tales/tellings { Telling }
 
@@ -72,4 +74,55 @@ test "with room, a move saves all that its tab has done, and undoes nothing late
     expect_saved(tab, saved)
     expect tab.is_visible(role(:alert)) == is_full
   }
+}
+
+// What a tab can do to a week that has two days posted.
+type Deed = open_link | post | take_back | start_over
+
+// Returns how many days are then posted.
+fn carry_out(tab: BrowserTab, deed: Deed, telling: Telling) -> Int {
+  match deed {
+    :open_link => {
+      code = link.code_for(telling, Week { posted: [[0]] })
+      tab.visit("/?telling={telling.name()}&week={code}")
+      tab.click("Throw them away")
+      1
+    }
+    :post => {
+      tab.click("Post Wednesday’s letters")
+      3
+    }
+    :take_back => {
+      tab.click("Take back Tuesday")
+      1
+    }
+    :start_over => {
+      tab.click("Start over")
+      tab.click("Throw them away")
+      0
+    }
+  }
+}
+
+test "tabs that each save before hearing of the others lose no week and no ending" {
+  set_time_limit(3m)
+  deeds = [each(Deed.all), each(Deed.all), Deed.post]
+  var start = Progress {}
+  for (telling, _) in in_play { start.weeks[telling] = Week { posted: [[], []] } }
+  if each(true, false) {
+    for (telling, _) in in_play { start.set_time(telling, Moment.epoch()) }
+  }
+
+  tabs = in_play.map(((telling, _)) => open_telling(telling.name()))
+  tabs[0].store(:local, save_key, json.encode(start))
+  var wanted = Record {}
+  for i, (telling, last) in in_play {
+    // This tab's copy of the storage is still as it was before the others moved.
+    tabs[i].store(:local, save_key, json.encode(start), is_heard: false)
+    days = carry_out(tabs[i], deeds[i], telling)
+    wanted.weeks[telling] = Standing { days }
+    if days == last { wanted.ended.add(telling) }
+  }
+
+  expect_saved(tabs[0], wanted)
 }
