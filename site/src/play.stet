@@ -27,7 +27,6 @@ live slot = storage.slot(
 
 live other_tabs = storage.watch(save_key, on.outside_change: hear_other_tab())
 
-// The moves that haven't been saved.
 var own_moves = Moves()
 var known_text = Storage.get(:local, save_key)
 
@@ -39,6 +38,10 @@ fn catch_up() -> Progress {
   salvage = text.map(it => Salvage.of(it)) else Salvage {}
   if text != @known_text and salvage.report() is some(report) { @damage = report }
   @known_text = text
+
+  // Every move leaves its time. A save with none has been cleared, damaged or put there by hand,
+  // and isn't one that raced with this tab's.
+  if salvage.progress.moved.is_empty() and not @slot.has_failed { @own_moves = Moves() }
   @progress = @own_moves.added_to(salvage.progress)
   salvage.progress
 }
@@ -48,10 +51,13 @@ fn change<R: Owned, E>(open: Telling, make_move: pure fn(edit Progress) -> R fai
   saved = catch_up()
   outcome = make_move(edit @progress)
   @own_moves.note(open, edit @progress, saved, Clock.now())
+  save()
+  outcome
+}
+
+fn save() {
   @slot.set(@progress)
   @known_text = Storage.get(:local, save_key)
-  if not @slot.has_failed { @own_moves = Moves() }
-  outcome
 }
 
 live asks_for_weaverbird = router.query("telling") == "weaverbird"
@@ -121,7 +127,9 @@ pub fn start_reading(night: Day) {
 pub fn stop_reading() { @reading = none }
 
 fn hear_other_tab() {
-  _ = catch_up()
+  // The other tab may have saved before it heard of this one's move. Storage has no lock.
+  saved = catch_up()
+  if @progress != saved and not @slot.has_failed { save() }
   if @game.letters_sent() != @sent_when_reading_began { stop_reading() }
 }
 

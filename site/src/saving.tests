@@ -113,16 +113,36 @@ test "tabs that each save before hearing of the others lose no week and no endin
     for (telling, _) in in_play { start.set_time(telling, Moment.epoch()) }
   }
 
-  tabs = in_play.map(((telling, _)) => open_telling(telling.name()))
-  tabs[0].store(:local, save_key, json.encode(start))
+  // Each is in a browser of its own, which stands for the copy of the storage that a real tab has.
+  tabs =
+    in_play.map(((telling, _)) => open_tab("/?telling={telling.name()}", browser: telling.name()))
   var wanted = Record {}
   for i, (telling, last) in in_play {
-    // This tab's copy of the storage is still as it was before the others moved.
-    tabs[i].store(:local, save_key, json.encode(start), is_heard: false)
+    tabs[i].store(:local, save_key, json.encode(start))
     days = carry_out(tabs[i], deeds[i], telling)
     wanted.weeks[telling] = Standing { days }
     if days == last { wanted.ended.add(telling) }
   }
 
-  expect_saved(tabs[0], wanted)
+  // The last write reaches every tab, and so does any that's made in answer.
+  var latest = tabs[2].stored(:local, save_key)
+  for _ in tabs {
+    sent = copy latest
+    for tab in tabs {
+      tab.store(:local, save_key, sent)
+      if tab.stored(:local, save_key) != sent { latest = tab.stored(:local, save_key) }
+    }
+  }
+
+  for tab in tabs {
+    expect tab.stored(:local, save_key) == latest
+    expect_saved(tab, wanted)
+  }
+}
+
+test "an open tab doesn't bring back a save that has been cleared" {
+  tab = open_telling("grandmother")
+  post(tab)
+  tab.store(:local, save_key, none)
+  expect tab.is_visible("Post Monday’s letters") and tab.stored(:local, save_key) is none
 }

@@ -1,4 +1,5 @@
-// What one tab has done, to add to a save that doesn't have it.
+// What one tab has done, to add to a save that doesn't have it. Saving it may have failed, or
+// another tab may have saved at the same moment.
 import ../rules/week { Week }
 import ./progress { Finding, Progress }
 import ./tellings { Telling }
