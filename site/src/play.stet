@@ -176,9 +176,22 @@ pub fn redo() {
   change(open, it => it.redo(open))
 }
 
-pub fn start_over() {
+pub action start_over() {
+  skip if running
+
   open = @telling
   if await may_throw_away(open, "Go back to Monday?") { throw_away(open, Week {}) }
+}
+
+// Back and Forward cancel that question, whether they leave the telling or the whole page, which
+// the browser may keep. If it were still waiting, Stet would put a notice over the desk.
+task leave_question {
+  restart on @chosen
+
+  loop {
+    start_over.stop()
+    await Window.wait_for(["pagehide"])
+  }
 }
 
 fn may_throw_away(open: Telling, question: Str) -> Bool {

@@ -36,7 +36,7 @@ pub view Finale(ending: Ending) {
           "Take back {day_name(play.game.today - 1)}"
         </button>
         <button on.click={@is_sharing = true}><Icon name={icons.share_2}/>"Share"</button>
-        <button on.click={await play.start_over()}>"Start over"</button>
+        <button on.click={play.start_over()}>"Start over"</button>
         <a class="button" href="?">"All tellings"</a>
       </footer>
     </article>

@@ -32,7 +32,7 @@ pub view Toolbar() {
     <button class="on-desk" aria-label="Share" on.click={@open = :share}>
       <Icon name={icons.share_2}/><span>"Share"</span>
     </button>
-    <button class="on-desk" aria-label="Start over" on.click={await play.start_over()}>
+    <button class="on-desk" aria-label="Start over" on.click={play.start_over()}>
       <Icon name={icons.rotate_ccw}/><span>"Start over"</span>
     </button>
   </header>
