@@ -1,6 +1,6 @@
 import json
 import test_tabs { BrowserTab, css, open_tab }
-import ./driving { cut, name_of, open_save, save_key }
+import ./driving { cut, name_of, open_save, save_key, weaverbird }
 import ./tales/progress { Finding, Progress, samples, winning_week }
 
 with test_tabs
@@ -83,4 +83,33 @@ test "whatever happens to one telling's text, the other weeks and the endings ar
   for telling in samples {
     if telling != damaged { expect saved.week(telling) == whole.week(telling) }
   }
+}
+
+fn redo_lost(title: Str) -> List<Text> {
+  [
+    "Part of your save couldn’t be read. Lost: the days kept for Redo in “{title}”. Only what could be made out has been kept.",
+  ]
+}
+
+test "a stray comma or a cut in what's kept for Redo leaves the week on the desk" {
+  set_time_limit(2m)
+  week = `{"weeks":[["grandmother",{"posted":[[4,6,0,2]],"draft":[13,14,16,8,11],"kept":[`
+  kept = `{"sent":[13,14,16,8,11],"next_draft":[9`
+  ends = List.filled_by(kept.size + 1, at => Text(kept[..at])) + [kept + `,]}]}]],"found":[]}`]
+  tab = open_tab("/?telling=grandmother")
+  for end in ends {
+    tab.store(:local, save_key, week + end)
+    tab.reload()
+    expect tab.is_visible("Post Tuesday’s letters") and tab.count(css(".strip")) == 5
+    expect tab.count(css(".redo")) == 0 and warnings(tab) == redo_lost("A Length of Rope")
+  }
+}
+
+test "a stray comma in what's kept for one of Weaverbird's costs only Redo" {
+  damaged = `{"weeks":[[{"weaverbird":"008-008"},{"posted":[[1]],"draft":[7,12,11],"kept":[{"sent":[7,12,11],"next_draft":[13,]}]}]],"found":[]}`
+  is_whole = each(false, true)
+  tab = open_save(weaverbird(8), if is_whole { damaged.replace("13,", "13") } else { damaged })
+  expect tab.is_visible("Post Tuesday’s letters") and tab.count(css(".strip")) == 3
+  expect tab.is_visible("Redo Tuesday") == is_whole
+  expect warnings(tab) == if is_whole { [] } else { redo_lost("Weaverbird’s No. 8") }
 }
