@@ -164,3 +164,50 @@ test "a save that's cut short keeps all that came before the cut" {
     expect Salvage.of(json.encode(whole)[..at]).report() is not none
   }
 }
+
+// Each week differs from the others in what's posted, and in what's pasted.
+fn save_in_play() -> Progress {
+  var save = full_save()
+  for i, telling in samples { save.week_to_change(telling).draft = [20 + i, 3] }
+  save
+}
+
+// Whatever stands in place of `start..end`, what's said about Redo is true. If only what's kept was
+// touched, the week stays.
+fn expect_redo_apart(whole: Progress, start: Int, end: Int, slip: Str) {
+  text = json.encode(whole)
+  damaged = "{text[..start]}{slip}{text[end..]}"
+  salvage = Salvage.of(damaged)
+  for telling, week in whole.weeks {
+    entry = json.encode((telling, week))
+    at = text.find_bytes(entry) else panic("it's part of the save")
+    kept_at = at + (entry.find_bytes(`"kept"`) else panic("it's part of the week"))
+    opened = salvage.progress.week(telling)
+    is_said = salvage.losses.has(:kept_days(telling))
+    if is_said { expect opened == Week { ..week, kept: [] } }
+    if kept_at <= start < at + entry.size {
+      expect opened.posted == week.posted and opened.draft == week.draft
+      expect not salvage.losses.has(:week(telling))
+
+      // A field with an unknown name is skipped without a notice.
+      is_in_name = start < kept_at + `"kept"`.size
+      expect is_said or is_in_name or not opened.kept.is_empty()
+    }
+  }
+}
+
+test "no slip in what's kept for Redo costs its week, and no other loss passes for Redo's" {
+  set_time_limit(2m)
+  whole = save_in_play()
+  slip = each("", "0", "-", "x", ",", ":", "\"", "[", "]", "\{", "}")
+  for at in 0..json.encode(whole).size {
+    expect_redo_apart(whole, at, at, slip)
+    expect_redo_apart(whole, at, at + 1, slip)
+  }
+}
+
+test "a save that's cut short in what's kept for Redo keeps that week" {
+  whole = save_in_play()
+  size = json.encode(whole).size
+  for at in 0..size { expect_redo_apart(whole, at, size, "") }
+}
