@@ -98,6 +98,25 @@ fn first_object(text: Str) -> Str {
 // A week doesn't need what's kept for Redo.
 data Played is Json { posted: List<List<ClippingId>> = [], draft: List<ClippingId> = [] }
 
+fn played_in(text: Str) -> Played? {
+  if json.try_decode<Played>(text) is some(played) { return played }
+
+  // With a brace astray, the text runs on into the next telling's week.
+  var own = text.cut_text("weaverbird").0
+  for telling in handwritten { own = own.cut_text(telling.name()).0 }
+  Played {
+    posted: try json.try_decode<List<List<ClippingId>>>(try list_named("posted", own)),
+    draft: try json.try_decode<List<ClippingId>>(try list_named("draft", own)),
+  }
+}
+
+// This goes as far as the last bracket before the next name, so that a stray one in the list can't
+// pass for its end. One that comes straight after a comma isn't the list's.
+fn list_named(name: Str, text: Str) -> Str? {
+  value = (try text.cut_text("\"{name}\"").1).trim_start().trim_prefix(":").cut('"').0.cut('}').0
+  value.first_bytes((try value.find_last(']')) + 1).trim_suffix(",]")
+}
+
 fn Salvage.keep_week(edit self, named: Telling?, text: Str) {
   if named is some(telling) and not @progress.weeks.has(telling) {
     if json.try_decode<Week>(text) is some(week) {
@@ -105,7 +124,7 @@ fn Salvage.keep_week(edit self, named: Telling?, text: Str) {
       return
     }
 
-    if json.try_decode<Played>(text) is some(played) {
+    if played_in(text) is some(played) {
       @progress.weeks[telling] = Week { posted: played.posted, draft: played.draft }
       @losses.add(:kept_days(telling))
       return
