@@ -19,6 +19,15 @@ pub fn Moves.note(
   saved: Progress,
   now: Moment,
 ) {
+  claim progress.weeks == old progress.weeks and progress.found == old progress.found
+  claim @latest.get(telling) is some(latest) and latest.week == progress.week(telling)
+  claim every other: Telling {
+    other == telling or @latest.get(other) == (old @latest).get(other)
+  }
+
+  claim every finding in old @found { @found.has(finding) }
+  claim every finding in progress.found { finding.telling != telling or @found.has(finding) }
+
   // It comes after the saved move, even if the clock has been put back.
   at = if saved.time_of(telling) is some(earlier) { max(now, earlier + 1ms) } else { now }
   progress.set_time(telling, at)
@@ -31,6 +40,23 @@ pub fn Moves.note(
 
 // The save, with this tab's endings, and its week wherever no other tab has moved since.
 pub fn Moves.added_to(self, saved: Progress) -> Progress {
+  // No ending is lost or made up, and a tab changes no week that it hasn't moved in.
+  claim every finding: Finding {
+    result.found.has(finding) == (saved.found.has(finding) or @found.has(finding))
+  }
+
+  claim every telling: Telling {
+    @latest.has(telling) or result.week(telling) == saved.week(telling)
+  }
+
+  // Where it has, the later move's week is the one that's kept.
+  claim every telling, move in @latest {
+    result.week(telling) == match saved.time_of(telling) {
+      some(at) => if move.at > at { move.week } else { saved.week(telling) }
+      none => if move.replaced.has(saved.week(telling)) { move.week } else { saved.week(telling) }
+    }
+  }
+
   var progress = copy saved
   for telling, move in @latest {
     if move.is_missing_from(saved, telling) {
@@ -50,6 +76,10 @@ fn Move.is_missing_from(self, saved: Progress, telling: Telling) -> Bool {
 }
 
 fn add_new(edit found: List<Finding>, others: [Finding]) {
+  claim every finding: Finding {
+    found.has(finding) == ((old found).has(finding) or others.has(finding))
+  }
+
   for finding in others {
     if not found.has(finding) { found.push(finding) }
   }
