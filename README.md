@@ -18,7 +18,7 @@ The proofs cover the rules of play, for any tale and any moves, and what a move 
 
 - **The English.** They start from each sentence's meaning, which is written by hand beside its words.
 - **Rebuilding a week.** After each move, the page writes your week down as a list of clippings, and plays it again from Monday. That this keeps every clipping, on its day and in its order, is only tested.
-- **The browser's storage.** They say nothing of a save that fails, or of two tabs that save at the same moment. Either can lose a week, as REVIEWS.md shows.
+- **The browser's storage.** They cover how a tab's moves are added to a save, but not when the page reads or writes one.
 - **The page.** What it shows, and what its buttons do, is only tested, apart from asking before it throws a week away.
 - **Crashes.** They say nothing of a call that panics, as it would if a count of days overflowed.
 
@@ -51,7 +51,12 @@ The proofs cover the rules of play, for any tale and any moves, and what a move 
 **Damage to one telling's save never costs another's week, or a found ending. Every save that could be read before still opens as it did.**
 
 - Proved: a save that can be read whole is read as it is, with no notice. That includes one with a misspelled field, whose contents are then lost, even if they're all the weeks or all the endings.
-- Only tested: all that's done with any other damaged save, that saves from before Redo can be read whole, and that the page opens what was read. A slip is tried at every character, to see that the other weeks and endings are kept.
+- Only tested: all that's done with any other damaged save, that saves from before Redo can be read whole, and that the page opens what was read. A slip is tried at every character, to see that the other weeks and endings are kept, and that one in what's kept for Redo leaves its week.
+
+**While there's room to save, nothing done in one tab costs another telling's week, or a found ending.** "Several tabs", below, gives the limits.
+
+- Proved: a tab remembers its latest week in each telling that it has moved in, and that telling's endings. Adding those to a save loses no ending, makes none up, and changes no week that the tab hasn't moved in. Where it has, and the save has a time for that telling, the week with the later time is kept.
+- Only tested: that the later move gets the later time, and that the page adds its moves after a failed save, and when another tab has saved over them. saving.tests plays three tabs against a plain model, and test/links_at_once.py opens links together in Chromium.
 
 **Every one of Weaverbird's tellings is won, spotless, by the week in its last hint.**
 
@@ -147,14 +152,22 @@ Share is on the desk and on the ending. It shows a link, with a button that copi
 - A link holds each posted day's letters and the clippings pasted today, all in order, and not what's kept for Redo. It's the telling's full address, followed by `&week=` and at most 120 letters and digits. It needs no server, and has to work in every later version.
 - Opening it puts that week on the desk, or shows its ending, with no reading. The week is saved as the player's own, to play on or take back. `&week=` then leaves the address, so a reload doesn't undo later moves.
 - Opening a link finds no ending and wins nothing. Posting or redoing the last day counts as usual.
-- **If the player has a different week in that telling, the link asks first,** as Start over does, since it would throw that week away. Anything posted, pasted or kept for Redo counts. A yes replaces the week and drops what's kept, and a no changes nothing. The ticket doesn't mention this case.
+- **If the player has a different week in that telling, the link asks first,** as Start over does, since it would throw that week away. Anything posted, pasted or kept for Redo counts. A yes replaces the week and drops what's kept, and a no changes nothing.
 - A link to the very week that's on the desk changes nothing, so the sender keeps Redo.
 - If what follows `&week=` has been cut short or altered, was made for another telling, or isn't a week that could be played, the telling opens as it would without it, and nothing is stored. A notice says that the link's week couldn't be read, until it's dismissed or the player leaves the telling.
 - With a missing or bad Weaverbird number, or no telling, `&week=` is ignored.
 
+## Several tabs
+
+- Each tab follows what the others save, even while it has moves of its own that it couldn't.
+- Once there's room, a tab's next move, in any telling, saves all its weeks and endings, and keeps what other tabs have saved. Until then they're only in that tab, and closing or reloading it loses them.
+- If two tabs have changed the same telling, the week on the desk after the later move is the one that's saved. The endings of both are kept. Where a tab couldn't see the other's move, the device's clock says which was later.
+- Links that are opened together each show their week, and all are saved. A browser has no lock on its storage, so one tab can save over another's move. The tab that made it then saves it again.
+- **Two races are left.** A move that's saved over is lost if its tab is closed or reloaded before it has put that right, which took about a second at most with five links at once. And of two links to the *same* telling that are opened at the same moment, one's week may replace the other's without asking.
+
 ## A damaged save
 
-- Each telling's week that can be read is kept, and so is each found ending, even if the text as a whole is no longer JSON. If only what's kept for Redo is damaged, the week stays.
+- Each telling's week that can be read is kept, and so is each found ending, even if the text as a whole is no longer JSON. If a week's posted days and pasted clippings are whole, it stays, and only the days kept for Redo are lost.
 - A notice says what was lost, with its telling or its number where that's known, or that nothing could be read. It stays until it's dismissed.
 - Opening the page leaves the save untouched, unless a link brings a week, which counts as a move. The next move saves what was kept, and then the notice doesn't come back.
 - A number that only names no clipping is skipped without a notice, and so is a field with an unknown name.
@@ -163,13 +176,14 @@ Share is on the desk and on the ending. It shows a link, with a button that copi
 
 - The hole that a sent sentence leaves shows its words, faintly, and the day on which it was sent.
 - If saving fails, a warning says so, until it's dismissed or a save works. Neither it nor the notice of a damaged save covers Post, Take back or Redo.
+- Leaving a question by Back or Forward counts as Cancel, and leaves no notice. Coming back to a link's address asks again.
 - Another tab closes a reading only by changing which days are posted in that telling, or what was sent on them.
 - A window that shows one giant at a time keeps both giants' agreed day, hour and rope in view as the letters scroll.
 - In high contrast, dark or light, every word can be read, the marked words are highlighted and underlined, and the tempers and today show. test/high_contrast.py checks screenshots of each screen, with Chromium's forced colors. It hasn't been tried on Windows itself.
 
 ## The code
 
-Under site/src, rules/ is the game, with no page in it, and tales/ has the letters, the epilogues and the save. play.stet is the state, views/ are the screens, and art/ is the SVG. A save holds only the numbers of the clippings sent each day, and is replayed through the rules.
+Under site/src, rules/ is the game, with no page in it, and tales/ has the letters, the epilogues and the save. play.stet is the state, views/ are the screens, and art/ is the SVG. A saved week holds only the numbers of the clippings sent each day, and is replayed through the rules. The save also has the time of each telling's latest move, by which tales/moves.stet adds one tab's moves to what another has saved. The scripts in test/ drive Chromium themselves, since a page test can't force colors, load two tabs at once, or keep a page for Back.
 
 **The letters of the three handwritten tellings are fixed,** so saves need no migration. New letters belong in new tellings. tales/progress.tests fails if an edit changes what a save's numbers stand for in any of a hundred weeks of each telling.
 
