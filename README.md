@@ -163,6 +163,7 @@ Share is on the desk and on the ending. It shows a link, with a button that copi
 - Once there's room, a tab's next move, in any telling, saves all its weeks and endings, and keeps what other tabs have saved. Until then they're only in that tab, and closing or reloading it loses them.
 - If two tabs have changed the same telling, the week on the desk after the later move is the one that's saved. The endings of both are kept. Where a tab couldn't see the other's move, the device's clock says which was later.
 - Links that are opened together each show their week, and all are saved. A browser has no lock on its storage, so one tab can save over another's move. The tab that made it then saves it again.
+- A save that's cleared or damaged while a tab is open is taken as it is. The tab puts nothing back, unless its own last save had failed.
 - **Two races are left.** A move that's saved over is lost if its tab is closed or reloaded before it has put that right, which took about a second at most with five links at once. And of two links to the *same* telling that are opened at the same moment, one's week may replace the other's without asking.
 
 ## A damaged save
