@@ -170,6 +170,7 @@ Share is on the desk and on the ending. It shows a link, with a button that copi
 
 - Each telling's week that can be read is kept, and so is each found ending, even if the text as a whole is no longer JSON. If a week's posted days and pasted clippings are whole, it stays, and only the days kept for Redo are lost.
 - A notice says what was lost, with its telling or its number where that's known, or that nothing could be read. It stays until it's dismissed.
+- The notice can name the wrong loss: a week when it was an ending, or the other way round.
 - Opening the page leaves the save untouched, unless a link brings a week, which counts as a move. The next move saves what was kept, and then the notice doesn't come back.
 - A number that only names no clipping is skipped without a notice, and so is a field with an unknown name.
 
@@ -180,6 +181,7 @@ Share is on the desk and on the ending. It shows a link, with a button that copi
 - Leaving a question by Back or Forward counts as Cancel, and leaves no notice. Coming back to a link's address asks again.
 - Another tab closes a reading only by changing which days are posted in that telling, or what was sent on them.
 - A window that shows one giant at a time keeps both giants' agreed day, hour and rope in view as the letters scroll.
+- At 360 wide with a 24 px font, Tortoise's calendar loses Sunday and Saturday off its edges.
 - In high contrast, dark or light, every word can be read, the marked words are highlighted and underlined, and the tempers and today show. test/high_contrast.py checks screenshots of each screen, with Chromium's forced colors. It hasn't been tried on Windows itself.
 
 ## The code
