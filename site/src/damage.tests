@@ -1,7 +1,8 @@
 import json
 import test_tabs { BrowserTab, css, open_tab }
 import ./driving { cut, name_of, open_save, save_key, weaverbird }
-import ./tales/progress { Finding, Progress, samples, winning_week }
+import ./tales/progress { Finding, Progress }
+import ./tales/samples { samples, winning_week }
 
 with test_tabs
 

@@ -4,7 +4,8 @@ import test_tabs { BrowserTab, css, open_blank_tab, open_tab, role }
 import ./driving { cut, cut_first, name_of, open_telling, post, save_key, weaverbird }
 import ./rules/week { KeptDay, Week }
 import ./tales/link
-import ./tales/progress { Finding, Progress, winning_week }
+import ./tales/progress { Finding, Progress }
+import ./tales/samples { winning_week }
 import ./tales/tellings { Telling, numbered }
 
 with test_tabs

@@ -1,7 +1,7 @@
 import json
 import test_tabs { BrowserTab, css, wait }
 import ./driving { cut, name_of, open_save, open_wednesday, play_days, post }
-import ./rules/playing { play_out }
+import ./rules/playing { play_out, posted_days }
 import ./rules/week { Week }
 import ./rules/world { day_name, monday }
 import ./tales/progress { Progress }
@@ -127,11 +127,7 @@ test "every screen that Take back leaves can be had again, in each telling" {
   set_time_limit(2m)
   telling = each(Telling.grandmother, Telling.crocodile, Telling.tortoise, numbered(8))
   (seed, stops_early) = each((0, false), (1, true))
-  game = play_out(telling.tale(), u32(seed))
-  var days = List.filled_by(game.today - monday, i => {
-    game.mail.pastes.filter(paste => paste.date == monday + i).map(paste => paste.clipping)
-  })
-
+  var days = posted_days(play_out(telling.tale(), u32(seed)))
   draft = if stops_early { days.pop() else panic("a day was played") } else { [] }
   var progress = Progress {}
   progress.weeks[telling] = Week { posted: days, draft }

@@ -1,7 +1,7 @@
 // The game against a plain model of README.md, whose giants read the English and not its meaning.
 import random { Rng }
 import ../tales/english
-import ../tales/progress { samples, winning_week }
+import ../tales/samples { samples, winning_week }
 import ../tales/tellings { Telling }
 import ./ending { Ending }
 import ./game { Game }

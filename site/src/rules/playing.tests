@@ -2,7 +2,8 @@
 import ./game { Game }
 import ./mailbag { ClippingId }
 import ./tale { Tale }
-import ./world { Giant }
+import ./week { Week }
+import ./world { Giant, monday }
 
 // Pastes the unused clippings that have these words, and posts both letters.
 pub fn send(edit game: Game, to_elephant: [Str], to_hippo: [Str]) {
@@ -36,4 +37,31 @@ pub fn play_out(take tale: Tale, seed: u32) -> Game {
   }
 
   game
+}
+
+// The clippings that were sent on each day. Tests check Week's own way of listing them against
+// this.
+pub fn posted_days(game: Game) -> List<List<ClippingId>> {
+  List.filled_by(game.today - monday, i => {
+    game.mail.pastes.filter(paste => paste.date == monday + i).map(paste => paste.clipping)
+  })
+}
+
+// A move for a test to generate. Its number picks one of the clippings that there are by then.
+pub type Move = snip(u8) | put_back(u8) | move_to_end(u8) | post | take_back
+
+pub fn week_after(tale: Tale, moves: [Move]) -> Week {
+  var week = Week {}
+  for move in moves {
+    count = week.replay(tale).mail.clippings.size
+    match move {
+      :snip(pick) => week.snip(tale, Int(pick) % count) catch _ { continue }
+      :put_back(pick) => week.put_back(Int(pick) % count)
+      :move_to_end(pick) => week.reorder(Int(pick) % count, none)
+      :post => week.post(tale)
+      :take_back => week.take_back(tale)
+    }
+  }
+
+  week
 }

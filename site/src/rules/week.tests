@@ -1,5 +1,5 @@
 import ../tales/tellings { Telling }
-import ./playing { send }
+import ./playing { Move, send, week_after }
 import ./world { monday, tuesday }
 
 const first_tale = Telling.grandmother.tale()
@@ -69,24 +69,12 @@ test "a clipping moves before another, or to the end" {
   expect week.draft == [4, 2, 1, 0]
 }
 
-type Move = snip(u8) | put_back(u8) | post | take_back
-
 test "any moves replay to the same week, and leave the giants' letters truthful" (
   telling: Telling,
   moves: [Move; 40],
 ) {
   tale = telling.tale()
-  var week = Week {}
-  for move in moves {
-    count = week.replay(tale).mail.clippings.size
-    match move {
-      :snip(pick) => week.snip(tale, Int(pick) % count) catch _ { continue }
-      :put_back(pick) => week.put_back(Int(pick) % count)
-      :post => week.post(tale)
-      :take_back => week.take_back(tale)
-    }
-  }
-
+  week = week_after(tale, moves)
   game = week.replay(tale)
   expect Week.of(game, kept: week.kept) == week
   expect Week.of(game).replay(tale).deliveries == game.deliveries

@@ -1,9 +1,9 @@
 import ../rules/game { Game }
 import ../rules/mailbag { clippings_per_letter }
-import ../rules/playing { play_out }
+import ../rules/playing { Move, play_out, posted_days, week_after }
 import ../rules/week { KeptDay }
 import ../rules/world { Giant, monday }
-import ./progress { samples, winning_week }
+import ./samples { samples, winning_week }
 import ./tellings { handwritten, numbered }
 import ./weaverbird/numbers { all_numbers }
 
@@ -26,25 +26,11 @@ test "the first links that were published still give their weeks" {
   expect code_for(telling, week) == code and week_in(telling, code) == week
 }
 
-type Move = snip(u8) | put_back(u8) | move_to_end(u8) | post | take_back
-
 test "after any moves, a link gives the same week, without what's kept" (
   telling: Telling,
   moves: [Move; 40],
 ) {
-  tale = telling.tale()
-  var week = Week {}
-  for move in moves {
-    count = week.replay(tale).mail.clippings.size
-    match move {
-      :snip(pick) => week.snip(tale, Int(pick) % count) catch _ { continue }
-      :put_back(pick) => week.put_back(Int(pick) % count)
-      :move_to_end(pick) => week.reorder(Int(pick) % count, none)
-      :post => week.post(tale)
-      :take_back => week.take_back(tale)
-    }
-  }
-
+  week = week_after(telling.tale(), moves)
   code = code_for(telling, week)
   expect week_in(telling, code) == Week { posted: week.posted, draft: week.draft }
   expect code.size <= 120 and code.bytes.all(c => c is '0'..='9' | 'a'..='z')
@@ -119,10 +105,7 @@ test "a forged link is taken just when a player could have made its moves" (
   slips: [(u8, u8); 20],
 ) {
   game = play_out(telling.tale(), seed)
-  played = List.filled_by(game.today - monday + 1, i => {
-    game.mail.pastes.filter(paste => paste.date == monday + i).map(paste => paste.clipping)
-  })
-
+  played = posted_days(game) + [[]]
   for (day, id) in slips {
     var days = copy played
     days[Int(day) % days.size].push(Int(id) % (game.mail.clippings.size + 1))

@@ -1,5 +1,5 @@
 import ../rules/week { KeptDay }
-import ./progress { samples, winning_week }
+import ./samples { samples, winning_week }
 import ./tellings { numbered }
 
 const monday_posted = `{"posted":[[0]]}`
