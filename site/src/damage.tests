@@ -1,17 +1,15 @@
 import json
-import test_tabs { BrowserTab, css, open_tab }
-import ./driving { cut, name_of, open_save, save_key, weaverbird }
-import ./tales/progress { Finding, Progress }
-import ./tales/samples { samples, winning_week }
+import test_tabs { css, open_tab }
+import ./driving { address_of, cut, open_save, save_key, saved, warnings, weaverbird }
+import ./tales/progress { Progress }
+import ./tales/samples { samples, spotless_win, winning_week }
 
 with test_tabs
-
-fn warnings(tab: BrowserTab) -> List<Text> { tab.texts(css("[role=alert] p")) }
 
 const one_bad_number = `{"weeks":[["grandmother",{"posted":[[4,6,0,2],[13,14,16,8,11],[9]],"draft":[]}],["crocodile",{"posted":[[-1]],"draft":[]}]],"found":[{"telling":"grandmother","ending":"tug_of_war","is_spotless":true}]}`
 
 test "a bad number costs only its own telling's week, and the page says so" {
-  tab = open_save("grandmother", one_bad_number)
+  tab = open_save(one_bad_number, "/?telling=grandmother")
   expect tab.is_visible("The great tug of war") and tab.count(css(".medal")) == 1
   lost: List<Text> = [
     "Part of your save couldn’t be read. Lost: your week in “Your Place or Mine”.",
@@ -30,7 +28,7 @@ test "a bad number costs only its own telling's week, and the page says so" {
 }
 
 test "a save that can't be read at all says so, until that's dismissed" {
-  tab = open_save("grandmother", "not a save")
+  tab = open_save("not a save", "/?telling=grandmother")
   expect tab.is_visible("Post Monday’s letters")
   expect warnings(tab) == ["Your save couldn’t be read, so everything starts afresh."]
   tab.click("Dismiss")
@@ -39,7 +37,7 @@ test "a save that can't be read at all says so, until that's dismissed" {
 
 test "there's no notice with no save, or for a number that only names no clipping" {
   expect warnings(open_tab("/")) == []
-  tab = open_save("grandmother", `{"weeks":[["grandmother",{"posted":[[999,2]]}]]}`)
+  tab = open_save(`{"weeks":[["grandmother",{"posted":[[999,2]]}]]}`, "/?telling=grandmother")
   expect warnings(tab) == [] and tab.texts(css(".of-hippo .agreed dd")) == ["the ford"]
 }
 
@@ -67,7 +65,7 @@ test "whatever happens to one telling's text, the other weeks and the endings ar
   damaged = samples[Int(choice) % samples.size]
   whole = Progress {
     weeks: Map.of(samples, telling => (telling, winning_week(telling))),
-    found: samples.map(telling => Finding { telling, ending: :tug_of_war, is_spotless: true }),
+    found: samples.map(spotless_win),
   }
 
   part = json.encode((damaged, whole.week(damaged)))
@@ -75,14 +73,16 @@ test "whatever happens to one telling's text, the other weeks and the endings ar
   end = min(start + Int(length) % 4, part.size)
   spoiled = "{part[..start]}{slips[Int(slip) % slips.size]}{part[end..]}"
   save = json.encode(whole).replace(part, spoiled)
-  tab = open_save(name_of(damaged), save)
+  tab = open_tab(address_of(damaged))
+  tab.store(:local, save_key, save)
+  tab.reload()
   expect tab.stored(:local, save_key) == save
   tab.click("Start over")
   tab.click("Throw them away")
-  saved = json.decode<Progress>(tab.stored(:local, save_key) else panic("nothing was saved"))
-  expect saved.found == whole.found
+  kept = saved(tab)
+  expect kept.found == whole.found
   for telling in samples {
-    if telling != damaged { expect saved.week(telling) == whole.week(telling) }
+    if telling != damaged { expect kept.week(telling) == whole.week(telling) }
   }
 }
 
@@ -109,7 +109,8 @@ test "a stray comma or a cut in what's kept for Redo leaves the week on the desk
 test "a stray comma in what's kept for one of Weaverbird's costs only Redo" {
   damaged = `{"weeks":[[{"weaverbird":"008-008"},{"posted":[[1]],"draft":[7,12,11],"kept":[{"sent":[7,12,11],"next_draft":[13,]}]}]],"found":[]}`
   is_whole = each(false, true)
-  tab = open_save(weaverbird(8), if is_whole { damaged.replace("13,", "13") } else { damaged })
+  save: Text = if is_whole { damaged.replace("13,", "13") } else { damaged }
+  tab = open_save(save, "/?telling={weaverbird(8)}")
   expect tab.is_visible("Post Tuesday’s letters") and tab.count(css(".strip")) == 3
   expect tab.is_visible("Redo Tuesday") == is_whole
   expect warnings(tab) == if is_whole { [] } else { redo_lost("Weaverbird’s No. 8") }

@@ -1,5 +1,7 @@
 // Helpers for tests that play through the page.
-import test_tabs { BrowserTab, css, open_tab }
+import json
+import test_tabs { BrowserTab, css, open_blank_tab, open_tab }
+import ./tales/progress { Progress }
 import ./tales/tellings { Telling }
 
 pub const save_key = "hare-handles-the-mail"
@@ -9,17 +11,33 @@ pub fn open_telling(name: Str) -> BrowserTab { open_tab("/?telling={name}") }
 // What follows `?telling=` in the address of one of Weaverbird's.
 pub fn weaverbird(number: Int) -> Text { "weaverbird&number={number}" }
 
-pub fn name_of(telling: Telling) -> Text {
-  if telling is :weaverbird(serial) { weaverbird(serial.number) } else { telling.name() }
+pub fn address_of(telling: Telling) -> Text {
+  name: Text = if telling is :weaverbird(serial) {
+    weaverbird(serial.number)
+  } else {
+    telling.name()
+  }
+
+  "/?telling={name}"
 }
 
-pub fn open_save(name: Str, save: Str) -> BrowserTab {
-  tab = open_tab("/")
+// Opens the page in a browser that already holds this save.
+pub fn open_save(save: Str, address: Str) -> BrowserTab {
+  tab = open_blank_tab()
   tab.store(:local, save_key, save)
-  tab.visit("/?telling={name}")
-  tab.reload()
+  tab.visit(address)
   tab
 }
+
+// The weeks and the endings that are stored, without the times of their moves.
+pub fn saved(tab: BrowserTab) -> Progress {
+  Progress { ..json.decode<Progress>(tab.stored(:local, save_key) else "\{}"), moved: Map() }
+}
+
+pub fn warnings(tab: BrowserTab) -> List<Text> { tab.texts(css("[role=alert] p")) }
+
+// The clippings in today's letters, to Elephant and then to Hippo.
+pub fn pasted(tab: BrowserTab) -> List<Text> { tab.texts(css(".reply .strip")) }
 
 // Cuts out the one uncut sentence that has each of these phrases.
 pub fn cut(tab: BrowserTab, phrases: [Str]) {

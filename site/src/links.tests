@@ -1,11 +1,13 @@
 // Opening a link to a week.
 import json
-import test_tabs { BrowserTab, css, open_blank_tab, open_tab, role }
-import ./driving { cut, cut_first, name_of, open_telling, post, save_key, weaverbird }
+import test_tabs { css, open_blank_tab, open_tab }
+import ./driving {
+  address_of, cut, cut_first, open_save, open_telling, post, save_key, saved, warnings, weaverbird,
+}
 import ./rules/week { KeptDay, Week }
 import ./tales/link
-import ./tales/progress { Finding, Progress }
-import ./tales/samples { winning_week }
+import ./tales/progress { Finding }
+import ./tales/samples { progress_of, save_of, spotless_win, winning_week }
 import ./tales/tellings { Telling, numbered }
 
 with test_tabs
@@ -15,29 +17,10 @@ const question = "Open the link’s week in place of yours?"
 const tuesday = Week { posted: [[4, 6, 0, 2]], draft: [8] }
 
 fn link_to(telling: Telling, week: Week) -> Text {
-  "/?telling={name_of(telling)}&week={link.code_for(telling, week)}"
+  "{address_of(telling)}&week={link.code_for(telling, week)}"
 }
 
-fn warnings(tab: BrowserTab) -> List<Text> { tab.texts(css("[role=alert] p")) }
-
-fn open_on(save: Str, address: Str) -> BrowserTab {
-  tab = open_blank_tab()
-  tab.store(:local, save_key, save)
-  tab.visit(address)
-  tab
-}
-
-// The weeks and the endings, without the times of their moves.
-fn saved(tab: BrowserTab) -> Progress {
-  save = json.decode<Progress>(tab.stored(:local, save_key) else panic("nothing was saved"))
-  Progress { ..save, moved: Map() }
-}
-
-const grandmothers_win = Finding { telling: :grandmother, ending: :tug_of_war, is_spotless: true }
-
-fn with_weeks(weeks: [(Telling, Week)]) -> Progress {
-  Progress { weeks: Map.of(weeks, entry => entry), found: [grandmothers_win] }
-}
+const found: List<Finding> = [spotless_win(:grandmother)]
 
 test "a link's week is saved, and neither a reload nor Back brings it back over later moves" {
   tab = open_tab(link_to(:grandmother, tuesday))
@@ -56,9 +39,9 @@ test "a link leaves the other tellings and the endings as they were" {
     (numbered(9), Week { posted: [[0]] }),
   ]
   won = winning_week(numbered(8))
-  tab = open_on(json.encode(with_weeks(weeks)), link_to(numbered(8), won))
+  tab = open_save(save_of(weeks, found), link_to(numbered(8), won))
   expect tab.is_visible("The great tug of war") and tab.count(css("dialog")) == 0
-  expect saved(tab) == with_weeks(weeks + [(numbered(8), won)])
+  expect saved(tab) == progress_of(weeks + [(numbered(8), won)], found)
   tab.click("All tellings")
   expect tab.texts(css(".stamp"))[0] == "Spotless"
   tab.click("No. 9")
@@ -84,8 +67,8 @@ test "a bad link leaves the player's own week on the desk, or at its ending" {
   (week, shown) =
     each((tuesday, "Post Tuesday’s letters"), (winning_week(:grandmother), "The great tug of war"))
 
-  save = json.encode(with_weeks([(:grandmother, week)]))
-  tab = open_on(save, "/?telling=grandmother&week={link.code_for(:crocodile, Week {})}")
+  save = save_of([(:grandmother, week)], found)
+  tab = open_save(save, "/?telling=grandmother&week={link.code_for(:crocodile, Week {})}")
   expect tab.is_visible(shown) and warnings(tab) == unreadable and tab.count(css("dialog")) == 0
   expect tab.stored(:local, save_key) == save
   tab.click("All tellings")
@@ -115,21 +98,21 @@ const kept_monday = KeptDay { sent: [0], next_draft: [] }
 test "a link asks before it takes the place of anything posted, pasted or kept" {
   own = each(Week { posted: [[]] }, Week { draft: [0] }, Week { kept: [kept_monday] })
   linked = if own.kept.is_empty() { each(tuesday, Week {}) } else { tuesday }
-  save = json.encode(with_weeks([(:grandmother, own), (:crocodile, own)]))
-  tab = open_on(save, link_to(:grandmother, linked))
+  save = save_of([(:grandmother, own), (:crocodile, own)], found)
+  tab = open_save(save, link_to(:grandmother, linked))
   expect tab.is_visible(question) and tab.has_text(css("dialog"), "“A Length of Rope”")
   tab.reload()
   tab.click("Cancel")
   expect tab.stored(:local, save_key) == save and tab.address() == "/?telling=grandmother"
   tab.visit(link_to(:grandmother, linked))
   tab.click("Throw them away")
-  expect saved(tab) == with_weeks([(:grandmother, linked), (:crocodile, own)])
+  expect saved(tab) == progress_of([(:grandmother, linked), (:crocodile, own)], found)
   expect tab.count(css("dialog")) == 0 and tab.address() == "/?telling=grandmother"
 }
 
 test "a link to the week that's on the desk asks nothing, and leaves Redo" {
-  save = json.encode(with_weeks([(:grandmother, Week { draft: [0], kept: [kept_monday] })]))
-  tab = open_on(save, link_to(:grandmother, Week { draft: [0] }))
+  save = save_of([(:grandmother, Week { draft: [0], kept: [kept_monday] })], found)
+  tab = open_save(save, link_to(:grandmother, Week { draft: [0] }))
   expect tab.count(css("dialog")) == 0 and tab.is_visible("Redo Monday")
   expect tab.stored(:local, save_key) == save and tab.address() == "/?telling=grandmother"
 }
@@ -148,7 +131,7 @@ test "other tabs show a link's week, and lose no move that they make while it's 
 
 test "a link that's opened on a damaged save says what was lost, and saves the rest" {
   save = `{"weeks":[["tortoise",{"posted":[[0]]}],["crocodile",{"posted":[[-1]]}]]}`
-  tab = open_on(save, link_to(:grandmother, tuesday))
+  tab = open_save(save, link_to(:grandmother, tuesday))
   expect warnings(tab)
     == ["Part of your save couldn’t be read. Lost: your week in “Your Place or Mine”."]
   expect saved(tab).week(:grandmother) == tuesday and saved(tab).week(:tortoise).posted == [[0]]
@@ -165,15 +148,15 @@ test "a link's week can be played when nothing can be saved" {
 
 test "a post from a tab that hasn't heard of a link's win wins nothing" {
   tab = open_telling("grandmother")
-  linked = Progress { weeks: Map.of([Telling.grandmother], it => (it, winning_week(it))) }
+  linked = progress_of([(:grandmother, winning_week(:grandmother))])
   tab.store(:local, save_key, json.encode(linked), is_heard: false)
   tab.click("Post Monday’s letters")
   expect saved(tab) == linked
 }
 
 test "going Back from a link's question changes nothing, and Forward asks again" {
-  save = json.encode(with_weeks([(:crocodile, Week { draft: [0] })]))
-  tab = open_on(save, "/")
+  save = save_of([(:crocodile, Week { draft: [0] })], found)
+  tab = open_save(save, "/")
   tab.visit(link_to(:crocodile, Week { posted: [[]] }))
   expect tab.is_visible(question)
   tab.back()

@@ -1,7 +1,7 @@
 import json
 import test_tabs { BrowserTab, css, open_tab, role }
 import ./driving {
-  almost_won, cut_first, follow_hints, open_save, open_telling, play_days, post, save_key,
+  almost_won, cut_first, follow_hints, open_save, open_telling, play_days, post, save_key, warnings,
   weaverbird,
 }
 import ./tales/tellings { numbered }
@@ -32,7 +32,7 @@ test "an address with a missing or bad number shows the cover, says why, and sto
     each("", "&number=", "&number=0", "&number=1000", "&number=-3", "&number=8.5", "&number=x")
   tab = open_tab("/?telling=weaverbird{query}")
   expect tab.is_visible("Hare Handles the Mail")
-  expect tab.texts(css("[role=alert] p")) == ["Weaverbird’s tellings run from 1 to 999."]
+  expect warnings(tab) == ["Weaverbird’s tellings run from 1 to 999."]
   tab.click("Dismiss")
   expect tab.count(role(:alert)) == 0 and tab.stored_keys(:local) == []
 }
@@ -88,7 +88,7 @@ test "a bad clipping in one number costs only that number's week, and the notice
   expect tab.is_visible("Post Tuesday’s letters")
   tab.visit("/?telling={weaverbird(8)}")
   expect tab.is_visible("Post Monday’s letters")
-  expect tab.texts(css("[role=alert] p"))
+  expect warnings(tab)
     == ["Part of your save couldn’t be read. Lost: your week in “Weaverbird’s No. 8”."]
   tab.click("All tellings")
   expect tab.texts(css(".stamp"))[0] == "Spotless"
@@ -97,7 +97,7 @@ test "a bad clipping in one number costs only that number's week, and the notice
 
 test "a notice that names every number leaves room to play" {
   weeks = List.filled_by(999, i => "[{json.encode(numbered(i + 1))},7]")
-  tab = open_save(weaverbird(8), "\{\"weeks\":[{weeks.join(",")}]}")
+  tab = open_save("\{\"weeks\":[{weeks.join(",")}]}", "/?telling={weaverbird(8)}")
   tab.resize(390, 800)
   expect tab.has_text(role(:alert), "your week in “Weaverbird’s No. 999”.")
   expect tab.bounding_box(role(:alert)).height < 200

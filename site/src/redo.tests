@@ -1,10 +1,9 @@
-import json
 import test_tabs { BrowserTab, css, wait }
-import ./driving { cut, name_of, open_save, open_wednesday, play_days, post }
+import ./driving { address_of, cut, open_save, open_wednesday, play_days, post }
 import ./rules/playing { play_out, posted_days }
 import ./rules/week { Week }
 import ./rules/world { day_name, monday }
-import ./tales/progress { Progress }
+import ./tales/samples { save_of }
 import ./tales/tellings { Telling, numbered }
 
 with test_tabs
@@ -106,7 +105,7 @@ test "what's kept outlasts another telling's moves, and goes when its own is sta
 
 test "Take back, Redo and Post stay in their places, and in the window, as days come and go" {
   set_time_limit(2m)
-  tab = open_save("tortoise", `{"weeks": [["tortoise", {"posted": [[], [], []]}]]}`)
+  tab = open_save(`{"weeks": [["tortoise", {"posted": [[], [], []]}]]}`, "/?telling=tortoise")
   for (width, height) in [(340, 560), (740, 360), (1100, 650), (1366, 768)] {
     tab.resize(width, height)
     var places = Set<(Int, Int)>()
@@ -129,9 +128,7 @@ test "every screen that Take back leaves can be had again, in each telling" {
   (seed, stops_early) = each((0, false), (1, true))
   var days = posted_days(play_out(telling.tale(), u32(seed)))
   draft = if stops_early { days.pop() else panic("a day was played") } else { [] }
-  var progress = Progress {}
-  progress.weeks[telling] = Week { posted: days, draft }
-  tab = open_save(name_of(telling), json.encode(progress))
+  tab = open_save(save_of([(telling, Week { posted: days, draft })]), address_of(telling))
   var left = List<Text>()
   for day in reverse monday..monday + days.size {
     left.push(tab.screen())

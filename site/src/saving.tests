@@ -40,10 +40,10 @@ fn go_to(tab: BrowserTab, telling: Telling) {
 }
 
 fn expect_saved(tab: BrowserTab, wanted: Record) {
-  saved = json.decode<Progress>(tab.stored(:local, save_key) else "\{}")
+  stored = driving.saved(tab)
   for (telling, _) in in_play {
-    expect saved.week(telling).posted.size == wanted.standing(telling).days
-    expect saved.found.any(finding => finding.telling == telling) == wanted.ended.has(telling)
+    expect stored.week(telling).posted.size == wanted.standing(telling).days
+    expect stored.found.any(finding => finding.telling == telling) == wanted.ended.has(telling)
   }
 }
 

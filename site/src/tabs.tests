@@ -1,9 +1,9 @@
-import json
 import test_tabs { BrowserTab, css, role }
-import ./driving { almost_won, cut, open_save, open_telling, play_days, post, save_key, weaverbird }
+import ./driving {
+  almost_won, cut, open_save, open_telling, pasted, play_days, post, save_key, weaverbird,
+}
 import ./rules/week { KeptDay, Week }
-import ./tales/progress { Progress }
-import ./tales/tellings { Telling }
+import ./tales/samples { save_of }
 
 with test_tabs
 
@@ -34,10 +34,6 @@ test "a reading in one number is closed from another tab only by a move in that 
   expect watching.count(css(".night")) == 0
 }
 
-fn save_of(weeks: [(Telling, Week)]) -> Text {
-  json.encode(Progress { weeks: Map.of(weeks, entry => entry) })
-}
-
 // In Grandmother's telling, 0 and 2 go to Hippo and 4 to Elephant. 999 names nothing.
 const watched = Week { posted: [[0, 4, 2], [1]] }
 
@@ -58,7 +54,8 @@ const changes: List<(Week, Bool)> = [
 
 test "another tab closes a reading just when it changes what was sent in that telling" {
   (week, sent_the_same) = changes[each(0..changes.size)]
-  tab = open_save("grandmother", save_of([(:grandmother, watched), (:crocodile, watched)]))
+  save = save_of([(:grandmother, watched), (:crocodile, watched)])
+  tab = open_save(save, "/?telling=grandmother")
   tab.click("See how it was read: You are a very foolish animal.")
   tab.store(:local, save_key, save_of([(:grandmother, watched), (:crocodile, week)]))
   expect tab.texts(css(".night h2")) == ["Monday night"]
@@ -123,5 +120,3 @@ test "when two tabs have changed one telling, the desk after the later move is w
   first.reload()
   expect first.screen() == desk and pasted(first).has("Let us settle this at the ford.")
 }
-
-fn pasted(tab: BrowserTab) -> List<Text> { tab.texts(css(".reply .strip")) }

@@ -73,7 +73,7 @@ const before_weaverbird = `{"weeks":[["grandmother",{"posted":[[4,6,0,2],[13,14,
 test "an old save opens as it did, and winning Tortoise's then offers today's" {
   set_time_limit(2m)
   with Clock = clock_at("2027-01-08T12:00:00Z") {
-    tab = open_save("grandmother", before_weaverbird)
+    tab = open_save(before_weaverbird, "/?telling=grandmother")
     expect tab.count(css("[role=alert]")) == 0 and tab.count(css(".medal")) == 1
     expect tab.is_visible("Next: Your Place or Mine")
     tab.click("All tellings")

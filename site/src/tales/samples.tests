@@ -2,7 +2,7 @@
 import json
 import ../rules/playing { posted_days }
 import ../rules/week { Week }
-import ./progress { Progress }
+import ./progress { Finding, Progress }
 import ./tellings { Telling, handwritten, numbered }
 import ./weaverbird/weaver { play_solution }
 
@@ -29,3 +29,16 @@ pub fn winning_week(telling: Telling) -> Week {
 // One of each kind of telling. A slip in a digit of any of these numbers could make another of
 // them.
 pub const samples: List<Telling> = handwritten + [numbered(18), numbered(8), numbered(1)]
+
+pub fn spotless_win(telling: Telling) -> Finding {
+  Finding { telling, ending: :tug_of_war, is_spotless: true }
+}
+
+pub fn progress_of(weeks: [(Telling, Week)], take found: List<Finding> = []) -> Progress {
+  Progress { weeks: Map.of(weeks, entry => entry), found }
+}
+
+// The text of a save that has these weeks and endings.
+pub fn save_of(weeks: [(Telling, Week)], take found: List<Finding> = []) -> Text {
+  json.encode(progress_of(weeks, found))
+}

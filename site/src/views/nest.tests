@@ -60,7 +60,7 @@ test "with hundreds begun, the cover stays tidy, and has a link to each" {
     }),
   }
 
-  tab = open_save("", json.encode(progress))
+  tab = open_save(json.encode(progress), "/")
   tab.resize(width, height)
   expect tab.texts(css(".tally")) == ["2 won, and 1 of those spotless."]
   expect tab.texts(css(".nest a"))[..3] == ["No. 1", "No. 4", "No. 5"]

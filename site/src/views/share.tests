@@ -21,7 +21,7 @@ fn open_in_new_browser(address: Str) -> BrowserTab {
 
 test "a copied link opens on the same Wednesday in a new browser, and can be won from there" {
   save = `{"weeks":[["grandmother",{"posted":[[4,6,0,2],[13,14,16,8,11]],"draft":[9]}]],"found":[]}`
-  tab = open_save("grandmother", save)
+  tab = open_save(save, "/?telling=grandmother")
   tab.click("Share")
   tab.click("Copy link")
   address = tab.value(field)

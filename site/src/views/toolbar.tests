@@ -1,5 +1,5 @@
-import test_tabs { BrowserTab, css, open_blank_tab }
-import ../driving { almost_won, open_telling, play_days, save_key }
+import test_tabs { css }
+import ../driving { almost_won, open_save, open_telling, play_days, save_key }
 
 with test_tabs
 
@@ -48,18 +48,6 @@ test "How to play says that a giant isn't bound by its own proposal, and Hippo i
   expect tab.has_text(css("dialog"), "A giant agrees only to what you send it")
 }
 
-// Opens Grandmother's from the cover, goes on by this link, and comes back. Neither Back nor
-// Forward then loads the page again.
-fn open_between(save: Str, onward: Str) -> BrowserTab {
-  tab = open_blank_tab()
-  tab.store(:local, save_key, save)
-  tab.visit("/")
-  tab.click(css(".tellings a", showing: "A Length of Rope"))
-  tab.click(onward)
-  tab.back()
-  tab
-}
-
 const begun = `{"weeks":[["grandmother",{"posted":[[]]}]]}`
 const won = `{"weeks":[["grandmother",{"posted":[[4,6,0,2],[13,14,16,8,11],[9]]}]]}`
 
@@ -68,7 +56,12 @@ test "leaving any question or sheet by Back or Forward changes nothing, and leav
   (save, onward) =
     each((begun, "All tellings"), (won, "All tellings"), (won, "Next: Your Place or Mine"))
   opener = each("Start over", "Share")
-  tab = open_between(save, onward)
+
+  // With a page on either side of this one, neither Back nor Forward loads the page again.
+  tab = open_save(save, "/")
+  tab.click(css(".tellings a", showing: "A Length of Rope"))
+  tab.click(onward)
+  tab.back()
   tab.click(opener)
   expect tab.count(css("dialog")) == 1
   goes_back = each(true, false)

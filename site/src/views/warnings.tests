@@ -68,7 +68,8 @@ fn covered_at(tab: BrowserTab, buttons: Str) -> List<Text> {
 
 test "no message covers a button that moves the week, on the desk or at an ending" {
   set_time_limit(2m)
-  tab = open_save("grandmother", `{"weeks":[["grandmother",{"posted":[[],[],[]]}],["tortoise",1]]}`)
+  save = `{"weeks":[["grandmother",{"posted":[[],[],[]]}],["tortoise",1]]}`
+  tab = open_save(save, "/?telling=grandmother")
   tab.set_storage_full(true)
   tab.click("Take back Wednesday")
   expect tab.count(role(:alert)) == 2 and tab.count(css(".actions button")) == 3
