@@ -147,32 +147,6 @@ test "dragging a clipping up changes which rope has the last word" {
   expect tab.texts(css(".of-hippo .agreed dd")) == ["the anthill"]
 }
 
-test "two tabs add to the same letter, and see it posted" {
-  first = open_telling("grandmother")
-  second = open_telling("grandmother")
-  cut(first, ["foolish"])
-  cut(second, ["settle this"])
-  post(first)
-  expect second.texts(css(".hole small")) == ["sent on Monday", "sent on Monday"]
-  expect second.is_visible("Post Tuesday’s letters") and second.count(css(".strip")) == 0
-}
-
-test "the game can be played when nothing can be saved" {
-  tab = open_telling("grandmother")
-  tab.set_storage_full(true)
-  cut(tab, ["foolish", "settle this"])
-  post(tab)
-  expect tab.texts(css(".of-hippo .agreed dd")) == ["the ford"]
-}
-
-test "a save that can't be read starts a fresh week" {
-  tab = open_telling("grandmother")
-  post(tab)
-  tab.store(:local, "hare-handles-the-mail", "\{\"weeks\": 7}")
-  tab.reload()
-  expect tab.is_visible("Post Monday’s letters")
-}
-
 test "random play never breaks the page" {
   set_time_limit(3m)
   tab = open_telling("crocodile")

@@ -1,8 +1,13 @@
+// What the page makes of a damaged save.
 import json
-import test_tabs { css, open_tab }
-import ./driving { address_of, cut, open_save, save_key, saved, warnings, weaverbird }
+import test_tabs { css, open_tab, role }
+import ./driving {
+  address_of, almost_won, cut, cut_first, follow_hints, open_save, open_telling, play_days, post,
+  save_key, saved, warnings, weaverbird,
+}
 import ./tales/progress { Progress }
 import ./tales/samples { samples, spotless_win, winning_week }
+import ./tales/tellings { numbered }
 
 with test_tabs
 
@@ -35,6 +40,14 @@ test "a save that can't be read at all says so, until that's dismissed" {
   expect warnings(tab) == [] and tab.stored(:local, save_key) == "not a save"
 }
 
+test "a save that can't be read starts a fresh week" {
+  tab = open_telling("grandmother")
+  post(tab)
+  tab.store(:local, save_key, "\{\"weeks\": 7}")
+  tab.reload()
+  expect tab.is_visible("Post Monday’s letters")
+}
+
 test "there's no notice with no save, or for a number that only names no clipping" {
   expect warnings(open_tab("/")) == []
   tab = open_save(`{"weeks":[["grandmother",{"posted":[[999,2]]}]]}`, "/?telling=grandmother")
@@ -48,6 +61,42 @@ test "damage that's done while the page is open is reported too, and outlasts th
   tab.click("On to Tuesday")
   expect warnings(tab).size == 1
   expect tab.stored(:local, "{save_key}.replaced") == one_bad_number
+}
+
+test "a bad clipping in one number costs only that number's week, and the notice names it" {
+  set_time_limit(2m)
+  tab = open_telling("grandmother")
+  play_days(tab, almost_won + [["over with tomorrow"]])
+  tab.visit("/?telling={weaverbird(1)}")
+  _ = follow_hints(tab)
+  for number in [8, 9] {
+    tab.visit("/?telling={weaverbird(number)}")
+    cut_first(tab)
+    post(tab)
+  }
+
+  save = tab.stored(:local, save_key) else panic("nothing was saved")
+  tab.store(:local, save_key, save.replace(`008"},{"posted":[[0]]`, `008"},{"posted":[[-1]]`))
+  tab.reload()
+  expect tab.is_visible("Post Tuesday’s letters")
+  tab.visit("/?telling={weaverbird(8)}")
+  expect tab.is_visible("Post Monday’s letters")
+  expect warnings(tab)
+    == ["Part of your save couldn’t be read. Lost: your week in “Weaverbird’s No. 8”."]
+  tab.click("All tellings")
+  expect tab.texts(css(".stamp"))[0] == "Spotless"
+  expect tab.texts(css(".tally")) == ["1 won, and 1 of those spotless."]
+}
+
+test "a notice that names every number leaves room to play" {
+  weeks = List.filled_by(999, i => "[{json.encode(numbered(i + 1))},7]")
+  tab = open_save("\{\"weeks\":[{weeks.join(",")}]}", "/?telling={weaverbird(8)}")
+  tab.resize(390, 800)
+  expect tab.has_text(role(:alert), "your week in “Weaverbird’s No. 999”.")
+  expect tab.bounding_box(role(:alert)).height < 200
+  cut_first(tab)
+  post(tab)
+  expect tab.is_visible("Post Tuesday’s letters")
 }
 
 // What a slip of the hand, or another program, might leave in a save.

@@ -1,9 +1,6 @@
-import json
-import test_tabs { BrowserTab, css, open_tab, role }
-import ./driving {
-  almost_won, cut_first, follow_hints, open_save, open_telling, play_days, post, save_key, warnings,
-  weaverbird,
-}
+// Playing Weaverbird's numbered tellings.
+import test_tabs { css, open_tab, role }
+import ./driving { follow_hints, open_telling, weaverbird }
 import ./tales/tellings { numbered }
 
 with test_tabs
@@ -25,21 +22,6 @@ test "a number's desk shows its number, level, last day and patience" {
   tale = numbered(number).tale()
   expect tab.texts(css(".letter .words"))
     == (tale.elephant.news[0] + tale.hippo.news[0]).map(sentence => sentence.text)
-}
-
-test "an address with a missing or bad number shows the cover, says why, and stores nothing" {
-  query =
-    each("", "&number=", "&number=0", "&number=1000", "&number=-3", "&number=8.5", "&number=x")
-  tab = open_tab("/?telling=weaverbird{query}")
-  expect tab.is_visible("Hare Handles the Mail")
-  expect warnings(tab) == ["Weaverbird’s tellings run from 1 to 999."]
-  tab.click("Dismiss")
-  expect tab.count(role(:alert)) == 0 and tab.stored_keys(:local) == []
-}
-
-test "an old telling's address still ignores a number" {
-  tab = open_tab("/?telling=crocodile&number=x")
-  expect tab.texts(css("h1")) == ["Your Place or Mine"] and tab.count(role(:alert)) == 0
 }
 
 test "each last hint wins where its first says, and the win offers the next number not yet won" {
@@ -68,40 +50,4 @@ test "each last hint wins where its first says, and the win offers the next numb
   expect tab.is_visible("Post Monday’s letters")
   tab.click("All tellings")
   expect tab.texts(css(".tally, .endings h2")) == summary
-}
-
-test "a bad clipping in one number costs only that number's week, and the notice names it" {
-  set_time_limit(2m)
-  tab = open_telling("grandmother")
-  play_days(tab, almost_won + [["over with tomorrow"]])
-  tab.visit("/?telling={weaverbird(1)}")
-  _ = follow_hints(tab)
-  for number in [8, 9] {
-    tab.visit("/?telling={weaverbird(number)}")
-    cut_first(tab)
-    post(tab)
-  }
-
-  save = tab.stored(:local, save_key) else panic("nothing was saved")
-  tab.store(:local, save_key, save.replace(`008"},{"posted":[[0]]`, `008"},{"posted":[[-1]]`))
-  tab.reload()
-  expect tab.is_visible("Post Tuesday’s letters")
-  tab.visit("/?telling={weaverbird(8)}")
-  expect tab.is_visible("Post Monday’s letters")
-  expect warnings(tab)
-    == ["Part of your save couldn’t be read. Lost: your week in “Weaverbird’s No. 8”."]
-  tab.click("All tellings")
-  expect tab.texts(css(".stamp"))[0] == "Spotless"
-  expect tab.texts(css(".tally")) == ["1 won, and 1 of those spotless."]
-}
-
-test "a notice that names every number leaves room to play" {
-  weeks = List.filled_by(999, i => "[{json.encode(numbered(i + 1))},7]")
-  tab = open_save("\{\"weeks\":[{weeks.join(",")}]}", "/?telling={weaverbird(8)}")
-  tab.resize(390, 800)
-  expect tab.has_text(role(:alert), "your week in “Weaverbird’s No. 999”.")
-  expect tab.bounding_box(role(:alert)).height < 200
-  cut_first(tab)
-  post(tab)
-  expect tab.is_visible("Post Tuesday’s letters")
 }

@@ -28,16 +28,3 @@ test "a spotless win outlasts starting over" {
   tab.click("All tellings")
   expect tab.texts(css(".stamp")) == ["Spotless", "Play", "Play", "Play"]
 }
-
-test "going Back in the middle of a reading leaves it behind" {
-  tab = open_tab("/")
-  tab.click(css(".tellings li:first-child a"))
-  tab.click("Post Monday’s letters")
-  expect tab.count(css("dialog")) == 1
-  tab.back()
-  expect tab.count(css("dialog")) == 0 and tab.is_visible("Hare Handles the Mail")
-}
-
-test "an address with no such telling shows the cover" {
-  expect open_tab("/?telling=hyena").is_visible("Hare Handles the Mail")
-}

@@ -1,14 +1,92 @@
-// Several tabs play at random while storage fills and empties, against a plain model.
+// Saving, in several tabs and with the storage full. damage.tests has the saves that are damaged.
 import json
 import random
 import test_tabs { BrowserTab, css, open_tab, role, wait }
-import ./driving { open_telling, post, save_key }
+import ./driving { almost_won, cut, open_telling, pasted, play_days, post, save_key }
 import ./rules/week { Week }
 import ./tales/link
 import ./tales/progress { Progress }
 import ./tales/tellings { Telling }
 
 with test_tabs
+
+test "two tabs add to the same letter, and see it posted" {
+  first = open_telling("grandmother")
+  second = open_telling("grandmother")
+  cut(first, ["foolish"])
+  cut(second, ["settle this"])
+  post(first)
+  expect second.texts(css(".hole small")) == ["sent on Monday", "sent on Monday"]
+  expect second.is_visible("Post Tuesday’s letters") and second.count(css(".strip")) == 0
+}
+
+test "the game can be played when nothing can be saved" {
+  tab = open_telling("grandmother")
+  tab.set_storage_full(true)
+  cut(tab, ["foolish", "settle this"])
+  post(tab)
+  expect tab.texts(css(".of-hippo .agreed dd")) == ["the ford"]
+}
+
+test "after a failed save and another tab's move, a win is still saved" {
+  first = open_telling("grandmother")
+  first.set_storage_full(true)
+  cut(first, ["foolish"])
+  if each(true, false) { first.click("Dismiss") }
+  first.set_storage_full(false)
+  second = open_telling("crocodile")
+  cut(second, ["come here"])
+  second.close()
+  cut(first, ["all ears"])
+  expect first.count(role(:alert)) == 0
+  play_days(first, [["Dawn suits", "settle this"], almost_won[1], ["over with tomorrow"]])
+  first.reload()
+  expect first.is_visible("The great tug of war")
+  first.click("All tellings")
+  expect first.texts(css(".stamp"))[0] == "Spotless" and first.is_visible("Endings found: 1 of 6")
+  first.visit("/?telling=crocodile")
+  expect pasted(first) == ["Better still, come here."]
+}
+
+test "a win that couldn't be saved is saved by a move in another telling" {
+  first = open_telling("grandmother")
+  first.set_storage_full(true)
+  play_days(first, almost_won + [["over with tomorrow"]])
+  first.set_storage_full(false)
+  cut(open_telling("crocodile"), ["come here"])
+  first.click("All tellings")
+  first.click(css(".tellings a", showing: "Weather Permitting"))
+  cut(first, ["might fit"])
+  first.reload()
+  expect pasted(first) == ["I might fit you in, in three days."]
+  first.visit("/?telling=crocodile")
+  expect pasted(first) == ["Better still, come here."]
+  first.visit("/?telling=grandmother")
+  expect first.is_visible("The great tug of war")
+  first.click("All tellings")
+  expect first.texts(css(".stamp"))[0] == "Spotless"
+}
+
+test "when two tabs have changed one telling, the desk after the later move is what's saved" {
+  first = open_telling("grandmother")
+  first.set_storage_full(true)
+  cut(first, ["foolish"])
+  first.set_storage_full(false)
+  cut(open_telling("grandmother"), ["Dawn suits"])
+  cut(first, ["settle this"])
+  desk = first.screen()
+  first.reload()
+  expect first.screen() == desk and pasted(first).has("Let us settle this at the ford.")
+}
+
+test "an open tab doesn't bring back a save that has been cleared" {
+  tab = open_telling("grandmother")
+  post(tab)
+  tab.store(:local, save_key, none)
+  expect tab.is_visible("Post Monday’s letters") and tab.stored(:local, save_key) is none
+}
+
+// The tests from here on play several tabs against a plain model.
 
 // No letters are sent, so a week is just its count of posted days. `turn` is when it last moved.
 data Standing { days: Int = 0, turn: Int = 0 }
@@ -138,11 +216,4 @@ test "tabs that each save before hearing of the others lose no week and no endin
     expect tab.stored(:local, save_key) == latest
     expect_saved(tab, wanted)
   }
-}
-
-test "an open tab doesn't bring back a save that has been cleared" {
-  tab = open_telling("grandmother")
-  post(tab)
-  tab.store(:local, save_key, none)
-  expect tab.is_visible("Post Monday’s letters") and tab.stored(:local, save_key) is none
 }

@@ -1,7 +1,6 @@
-import test_tabs { BrowserTab, css, role }
-import ./driving {
-  almost_won, cut, open_save, open_telling, pasted, play_days, post, save_key, weaverbird,
-}
+// When a reading opens and closes. views/reading.tests has what it shows.
+import test_tabs { css, open_tab }
+import ./driving { cut, open_save, open_telling, play_days, post, save_key, weaverbird }
 import ./rules/week { KeptDay, Week }
 import ./tales/samples { save_of }
 
@@ -70,53 +69,11 @@ test "a post shows its reading, though it's the first that this tab hears of ano
   expect tab.texts(css(".night h2")) == ["Monday night"]
 }
 
-test "after a failed save and another tab's move, a win is still saved" {
-  first = open_telling("grandmother")
-  first.set_storage_full(true)
-  cut(first, ["foolish"])
-  if each(true, false) { first.click("Dismiss") }
-  first.set_storage_full(false)
-  second = open_telling("crocodile")
-  cut(second, ["come here"])
-  second.close()
-  cut(first, ["all ears"])
-  expect first.count(role(:alert)) == 0
-  play_days(first, [["Dawn suits", "settle this"], almost_won[1], ["over with tomorrow"]])
-  first.reload()
-  expect first.is_visible("The great tug of war")
-  first.click("All tellings")
-  expect first.texts(css(".stamp"))[0] == "Spotless" and first.is_visible("Endings found: 1 of 6")
-  first.visit("/?telling=crocodile")
-  expect pasted(first) == ["Better still, come here."]
-}
-
-test "a win that couldn't be saved is saved by a move in another telling" {
-  first = open_telling("grandmother")
-  first.set_storage_full(true)
-  play_days(first, almost_won + [["over with tomorrow"]])
-  first.set_storage_full(false)
-  cut(open_telling("crocodile"), ["come here"])
-  first.click("All tellings")
-  first.click(css(".tellings a", showing: "Weather Permitting"))
-  cut(first, ["might fit"])
-  first.reload()
-  expect pasted(first) == ["I might fit you in, in three days."]
-  first.visit("/?telling=crocodile")
-  expect pasted(first) == ["Better still, come here."]
-  first.visit("/?telling=grandmother")
-  expect first.is_visible("The great tug of war")
-  first.click("All tellings")
-  expect first.texts(css(".stamp"))[0] == "Spotless"
-}
-
-test "when two tabs have changed one telling, the desk after the later move is what's saved" {
-  first = open_telling("grandmother")
-  first.set_storage_full(true)
-  cut(first, ["foolish"])
-  first.set_storage_full(false)
-  cut(open_telling("grandmother"), ["Dawn suits"])
-  cut(first, ["settle this"])
-  desk = first.screen()
-  first.reload()
-  expect first.screen() == desk and pasted(first).has("Let us settle this at the ford.")
+test "going Back in the middle of a reading leaves it behind" {
+  tab = open_tab("/")
+  tab.click(css(".tellings li:first-child a"))
+  tab.click("Post Monday’s letters")
+  expect tab.count(css("dialog")) == 1
+  tab.back()
+  expect tab.count(css("dialog")) == 0 and tab.is_visible("Hare Handles the Mail")
 }
