@@ -70,16 +70,6 @@ test "two kindnesses each end Tortoise's telling in tea" {
   expect tab.is_visible("Tea for three")
 }
 
-test "starting over from an ending asks first" {
-  tab = open_telling("grandmother")
-  play_days(tab, almost_won + [["over with tomorrow", "mother"]])
-  tab.click("Start over")
-  expect tab.is_visible("Go back to Monday?")
-  tab.click("Cancel")
-  tab.reload()
-  expect tab.is_visible("Friends at the rope")
-}
-
 test "a day that was agreed too early is given as forgotten, and not as never agreed" {
   tab = open_telling("grandmother")
   play_days(tab, [["Dawn suits"], ["over with tomorrow", "precisely"], ["settle this"]])

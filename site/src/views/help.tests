@@ -1,7 +1,27 @@
 import test_tabs { css, wait }
-import ../driving { follow_hints, open_telling, post, show_all_hints, weaverbird }
+import ../driving { follow_hints, open_telling, play_days, post, show_all_hints, weaverbird }
 
 with test_tabs
+
+test "How to play says that a giant isn't bound by its own proposal, and Hippo isn't" {
+  tab = open_telling("grandmother")
+  play_days(tab, [[]])
+  expect tab.is_visible("Cut out: Make it Thursday.") and tab.count(css(".plan .agreed")) == 0
+  tab.click("How to play")
+  expect tab.has_text(css("dialog"), "A giant agrees only to what you send it")
+}
+
+test "hints come one at a time" {
+  tab = open_telling("crocodile")
+  expect tab.has_text(css(".goal"), "by Friday.")
+  tab.click("Hints")
+  expect tab.count(css(".hints li")) == 1
+  for _ in 0..2 { tab.click("Another hint") }
+  expect tab.count(css(".hints li")) == 3 and not tab.is_visible("Another hint")
+  tab.press("escape")
+  tab.click("How to play")
+  expect tab.is_visible("Don’t mention the trunk")
+}
 
 test "the last hint warns, even after a double click, and then lists the week from Monday" {
   tab = open_telling(weaverbird(8))

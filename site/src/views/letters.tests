@@ -29,3 +29,10 @@ test "a hole shows the words that were sent, and their day" {
     "in today’s letter to Hippo",
   ]
 }
+
+test "every letter is dated, and the newest is on top" {
+  tab = open_telling("grandmother")
+  play_days(tab, [[], []])
+  expect tab.texts(css(".from-hippo time")) == ["Tuesday night", "Monday night", "Sunday night"]
+  expect tab.texts(css(".reply time")) == ["Wednesday", "Wednesday"]
+}

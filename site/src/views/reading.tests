@@ -3,6 +3,27 @@ import ../driving { cut, open_telling, play_days }
 
 with test_tabs
 
+test "the reading gives each giant's reaction to each sentence" {
+  tab = open_telling("crocodile")
+  cut(tab, ["swim rings", "How about dawn", "near the ford", "come here", "dreary"])
+  tab.double_click("Post Monday’s letters")
+  expect tab.texts(css(".read-by-elephant .remark")) == [
+    "But Hare cannot swim! Suspicion rises.",
+    "Elephant is insulted.",
+    "Won’t come at dawn.",
+    "Elephant shrugs.",
+  ]
+  expect tab.texts(css(".read-by-hippo .remark"))
+    == ["Agrees to come to the anthill.", "Hippo is insulted."]
+  tab.click("On to Tuesday")
+  cut(tab, ["bun"])
+  tab.click("Post Tuesday’s letters")
+  expect tab.texts(css(".night h3")) == ["Elephant gets no letter.", "Hippo reads…"]
+  expect tab.texts(css(".remark")) == ["Hippo is touched, and calms down."]
+  tab.press("escape")
+  expect tab.is_visible("Post Wednesday’s letters")
+}
+
 test "an old letter is reread by its own date, with the faces that it caused" {
   tab = open_telling("tortoise")
   play_days(tab, [[], ["three days", "loveliest", "tent"], []])
@@ -14,13 +35,6 @@ test "an old letter is reread by its own date, with the faces that it caused" {
     == ["Won’t come on Friday.", "Hippo is touched, and calms down."]
   expect tab.attribute(css(".read-by-hippo [data-mood]"), "data-mood") == "fond"
   expect tab.attribute(css(".read-by-elephant [data-mood]"), "data-mood") == "cross"
-}
-
-test "every letter is dated, and the newest is on top" {
-  tab = open_telling("grandmother")
-  play_days(tab, [[], []])
-  expect tab.texts(css(".from-hippo time")) == ["Tuesday night", "Monday night", "Sunday night"]
-  expect tab.texts(css(".reply time")) == ["Wednesday", "Wednesday"]
 }
 
 test "each giant is shown reading just the clippings that it was sent, in order" {

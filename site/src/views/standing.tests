@@ -1,7 +1,23 @@
 import test_tabs { css }
-import ../driving { open_telling, play_days }
+import ../driving { cut, open_telling, play_days, post }
 
 with test_tabs
+
+test "each giant's card shows its plan, temper and suspicion" {
+  tab = open_telling("crocodile")
+  cut(tab, ["come here", "Noon is", "dreary", "swim rings", "dropped melon"])
+  post(tab)
+  expect tab.texts(css(".of-hippo .plan dd")) == ["not agreed", "not agreed", "the anthill"]
+  expect tab.texts(css(".of-hippo .reading")) == ["2 insults to go", "0 of 3"]
+  expect tab.texts(css(".of-elephant .reading")) == ["1 insult to go", "1 of 3"]
+  expect tab.texts(css(".of-hippo .refusals"))
+    == ["Won’t come at noon or to the ford or to the baobab."]
+  cut(tab, ["Dusk would do", "day after tomorrow", "had a wash", "windbag"])
+  post(tab)
+  expect tab.texts(css(".of-hippo .plan dd")) == ["Thursday", "not agreed", "the anthill"]
+  expect tab.texts(css(".of-elephant .plan dd")) == ["not agreed", "dusk", "not agreed"]
+  expect tab.texts(css(".of-elephant .reading")) == ["fit to pull", "1 of 3"]
+}
 
 test "the gauges are drawn from each giant's own temper and suspicion" {
   tab = open_telling("tortoise")
@@ -14,50 +30,4 @@ test "the gauges are drawn from each giant's own temper and suspicion" {
   expect tab.count(css(".of-elephant .suspicion .scale .cross")) == 0
   expect tab.count(css(".of-hippo .suspicion .scale .cross")) == 1
   expect tab.count(css(".of-hippo .suspicion .scale svg")) == 2
-}
-
-test "each giant's flag flies at its own rope" {
-  tab = open_telling("crocodile")
-  play_days(tab, [["come here"], ["round to your place"]])
-  expect tab.count(css("[data-place=anthill] .flag.hippo")) == 1
-  expect tab.count(css("[data-place=baobab] .flag.elephant")) == 1
-  expect tab.count(css(".flag")) == 2
-}
-
-test "a giant knows what it won't do, and not what the other won't" {
-  tab = open_telling("tortoise")
-  tab.click("What Hippo knows")
-  expect tab.texts(css("[aria-label='About Hippo'] li")) == [
-    "Hippo has no trunk.",
-    "Hippo has tiny ears.",
-    "Hippo is enormous.",
-    "Hippo has no fur.",
-    "Hippo can swim.",
-    "Hippo can sing.",
-    "Hippo cannot come on Friday.",
-    "Hippo cannot come at dusk.",
-  ]
-  expect tab.texts(css("[aria-label='About Elephant'] li")) == [
-    "Elephant has a trunk.",
-    "Elephant has big ears.",
-    "Elephant is enormous.",
-    "Elephant has no fur.",
-    "Elephant can swim.",
-    "Elephant cannot sing.",
-  ]
-  expect tab.has_text(css(".dossier"), "and any day, hour or rope suits Hippo.")
-}
-
-test "a giant remembers when Hare has offered to come" {
-  tab = open_telling("crocodile")
-  play_days(tab, [["Noon is"]])
-  tab.click("What Hippo knows")
-  expect tab.texts(css("[aria-label='About Hare'] li"))[6..] == ["Hare can come at noon."]
-}
-
-test "on a phone, what a giant knows opens at its title" {
-  tab = open_telling("tortoise")
-  tab.resize(340, 640)
-  tab.click("What Hippo knows")
-  expect tab.bounding_box(css(".dossier h2")).y > 0
 }

@@ -1,5 +1,5 @@
-import test_tabs { BoundingBox, BrowserTab, css, open_tab, role, wait }
-import ../driving { almost_won, cut, open_save, open_telling, play_days, post }
+import test_tabs { BoundingBox, BrowserTab, css, role, wait }
+import ../driving { almost_won, cut, open_save, open_telling, play_days }
 
 with test_tabs
 
@@ -81,23 +81,4 @@ test "no message covers a button that moves the week, on the desk or at an endin
   wait(10s)
   expect tab.count(role(:alert)) == 2
   expect covered_at(tab, ".finale footer button") == []
-}
-
-test "going Back from Start over's question leaves nothing over Post or Take back" {
-  set_time_limit(2m)
-  (width, height) = each((390, 800), (740, 360), (1366, 768))
-  tab = open_tab("/")
-  tab.resize(width, height)
-  envelope = css(".tellings a", showing: "A Length of Rope")
-  tab.click(envelope)
-  wait(1s)
-  post(tab)
-  tab.click("Start over")
-  tab.back()
-  tab.click(envelope)
-  wait(1s)
-  expect not tab.has_text(css("body"), "Go back to Monday?")
-  tab.hover("Take back Monday")
-  tab.tap("Post Tuesday’s letters")
-  expect tab.texts(css(".night h2")) == ["Tuesday night"]
 }

@@ -1,19 +1,8 @@
-import test_tabs { css }
-import ../driving { almost_won, open_save, open_telling, play_days, save_key }
+// Start over's question. links.tests has a link's.
+import test_tabs { css, open_tab, wait }
+import ./driving { almost_won, open_save, open_telling, play_days, post, save_key }
 
 with test_tabs
-
-test "hints come one at a time" {
-  tab = open_telling("crocodile")
-  expect tab.has_text(css(".goal"), "by Friday.")
-  tab.click("Hints")
-  expect tab.count(css(".hints li")) == 1
-  for _ in 0..2 { tab.click("Another hint") }
-  expect tab.count(css(".hints li")) == 3 and not tab.is_visible("Another hint")
-  tab.press("escape")
-  tab.click("How to play")
-  expect tab.is_visible("Don’t mention the trunk")
-}
 
 test "starting over asks first" {
   tab = open_telling("grandmother")
@@ -24,6 +13,16 @@ test "starting over asks first" {
   tab.click("Start over")
   tab.click("Throw them away")
   expect tab.is_visible("Post Monday’s letters") and tab.count(css(".hole")) == 0
+}
+
+test "starting over from an ending asks first" {
+  tab = open_telling("grandmother")
+  play_days(tab, almost_won + [["over with tomorrow", "mother"]])
+  tab.click("Start over")
+  expect tab.is_visible("Go back to Monday?")
+  tab.click("Cancel")
+  tab.reload()
+  expect tab.is_visible("Friends at the rope")
 }
 
 test "the question stays with its own telling, though another tab ends the story" {
@@ -38,14 +37,6 @@ test "the question stays with its own telling, though another tab ends the story
   expect tab.is_visible("Post Monday’s letters")
   tab.visit("/?telling=crocodile")
   expect tab.is_visible("Post Tuesday’s letters")
-}
-
-test "How to play says that a giant isn't bound by its own proposal, and Hippo isn't" {
-  tab = open_telling("grandmother")
-  play_days(tab, [[]])
-  expect tab.is_visible("Cut out: Make it Thursday.") and tab.count(css(".plan .agreed")) == 0
-  tab.click("How to play")
-  expect tab.has_text(css("dialog"), "A giant agrees only to what you send it")
 }
 
 const begun = `{"weeks":[["grandmother",{"posted":[[]]}]]}`
@@ -73,4 +64,23 @@ test "leaving any question or sheet by Back or Forward changes nothing, and leav
   tab.click("Start over")
   tab.click("Throw them away")
   expect tab.is_visible("Post Monday’s letters")
+}
+
+test "going Back from Start over's question leaves nothing over Post or Take back" {
+  set_time_limit(2m)
+  (width, height) = each((390, 800), (740, 360), (1366, 768))
+  tab = open_tab("/")
+  tab.resize(width, height)
+  envelope = css(".tellings a", showing: "A Length of Rope")
+  tab.click(envelope)
+  wait(1s)
+  post(tab)
+  tab.click("Start over")
+  tab.back()
+  tab.click(envelope)
+  wait(1s)
+  expect not tab.has_text(css("body"), "Go back to Monday?")
+  tab.hover("Take back Monday")
+  tab.tap("Post Tuesday’s letters")
+  expect tab.texts(css(".night h2")) == ["Tuesday night"]
 }
