@@ -2,8 +2,8 @@
 import json
 import test_tabs { css, open_tab, role }
 import ./driving {
-  address_of, almost_won, cut, cut_first, follow_hints, open_save, open_telling, play_days, post,
-  save_key, saved, warnings, weaverbird,
+  address_of, almost_won, cut, cut_first, follow_hints, open_save, open_telling, pasted, play_days,
+  post, save_key, saved, warnings, weaverbird,
 }
 import ./tales/progress { Progress }
 import ./tales/samples { samples, spotless_win, winning_week }
@@ -52,6 +52,27 @@ test "there's no notice with no save, or for a number that only names no clippin
   expect warnings(open_tab("/")) == []
   tab = open_save(`{"weeks":[["grandmother",{"posted":[[999,2]]}]]}`, "/?telling=grandmother")
   expect warnings(tab) == [] and tab.texts(css(".of-hippo .agreed dd")) == ["the ford"]
+}
+
+test "a move's time that can't be read, or is far in the future, costs nothing" {
+  moved = each("7", `{"?telling=grandmother":"2999-01-01T00:00:00Z"}`)
+  start = `{"weeks":[["grandmother",{"posted":[[4,6,0,2]],"draft":[13]}]],"found":[],"moved":`
+  tab = open_save(start + moved + "}", "/?telling=grandmother")
+  expect tab.is_visible("Post Tuesday’s letters") and warnings(tab) == []
+  expect pasted(tab) == ["See you at the ford, then."]
+  cut(tab, ["weeds"])
+  tab.reload()
+  expect pasted(tab)
+    == ["See you at the ford, then.", "I have pulled up weeds with more fight than you."]
+}
+
+test "a misspelled field is skipped without a notice, and the rest is kept" {
+  save = `{"week":[["grandmother",{"posted":[[4,6,0,2]]}]],"found":[{"telling":"grandmother","ending":"tug_of_war","is_spotless":true}]}`
+  tab = open_save(save, "/?telling=grandmother")
+  expect tab.is_visible("Post Monday’s letters") and tab.count(css(".hole, .strip")) == 0
+  expect warnings(tab) == []
+  tab.click("All tellings")
+  expect tab.texts(css(".stamp"))[0] == "Spotless" and tab.is_visible("Endings found: 1 of 6")
 }
 
 test "damage that's done while the page is open is reported too, and outlasts the next move" {

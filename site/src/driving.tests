@@ -34,6 +34,8 @@ pub fn saved(tab: BrowserTab) -> Progress {
   Progress { ..json.decode<Progress>(tab.stored(:local, save_key) else "\{}"), moved: Map() }
 }
 
+pub const not_saved = "Your changes couldn't be saved on this device."
+
 pub fn warnings(tab: BrowserTab) -> List<Text> { tab.texts(css("[role=alert] p")) }
 
 // The clippings in today's letters, to Elephant and then to Hippo.

@@ -2,7 +2,8 @@
 import json
 import test_tabs { css, open_blank_tab, open_tab }
 import ./driving {
-  address_of, cut, cut_first, open_save, open_telling, post, save_key, saved, warnings, weaverbird,
+  address_of, cut, cut_first, not_saved, open_save, open_telling, pasted, post, save_key, saved,
+  warnings, weaverbird,
 }
 import ./rules/week { KeptDay, Week }
 import ./tales/link
@@ -141,9 +142,22 @@ test "a link's week can be played when nothing can be saved" {
   tab = open_blank_tab()
   tab.set_storage_full(true)
   tab.visit(link_to(:grandmother, tuesday))
-  expect warnings(tab) == ["Your changes couldn't be saved on this device."]
+  expect warnings(tab) == [not_saved]
   post(tab)
   expect tab.is_visible("Post Wednesday’s letters")
+}
+
+test "a link's week that couldn't be saved leaves the address, and is saved by the next move" {
+  weeds = "I have pulled up weeds with more fight than you."
+  tab = open_blank_tab()
+  tab.set_storage_full(true)
+  tab.visit("/?telling=grandmother&week=04060002fff6d0af56z")
+  expect tab.is_visible("Post Tuesday’s letters") and warnings(tab) == [not_saved]
+  expect tab.address() == "/?telling=grandmother"
+  tab.set_storage_full(false)
+  cut(tab, [weeds])
+  tab.reload()
+  expect tab.is_visible("Post Tuesday’s letters") and pasted(tab) == [weeds]
 }
 
 test "a post from a tab that hasn't heard of a link's win wins nothing" {

@@ -2,7 +2,9 @@
 import json
 import random
 import test_tabs { BrowserTab, css, open_tab, role, wait }
-import ./driving { almost_won, cut, open_telling, pasted, play_days, post, save_key }
+import ./driving {
+  almost_won, cut, not_saved, open_telling, pasted, play_days, post, save_key, warnings,
+}
 import ./rules/week { Week }
 import ./tales/link
 import ./tales/progress { Progress }
@@ -84,6 +86,35 @@ test "an open tab doesn't bring back a save that has been cleared" {
   post(tab)
   tab.store(:local, save_key, none)
   expect tab.is_visible("Post Monday’s letters") and tab.stored(:local, save_key) is none
+}
+
+test "a week that another tab has started over isn't brought back by a later move" {
+  first = open_telling("grandmother")
+  play_days(first, [["foolish"]])
+  second = open_telling("grandmother")
+  second.click("Start over")
+  second.click("Throw them away")
+  expect first.is_visible("Post Monday’s letters") and first.count(css(".hole, .strip")) == 0
+  go_to(first, :crocodile)
+  cut(first, ["Better still, come here."])
+  first.reload()
+  expect pasted(first) == ["Better still, come here."]
+  first.click("All tellings")
+  expect first.texts(css(".stamp"))[..2] == ["Play", "Carry on"]
+}
+
+test "a cut that's refused isn't a move, so it doesn't save the earlier ones" {
+  tab = open_telling("grandmother")
+  tab.set_storage_full(true)
+  cut(tab, ["foolish", "tip of my trunk", "settle this"])
+  tab.set_storage_full(false)
+  cut(tab, ["mother"])
+  expect tab.is_visible("That letter is full. Peel a clipping off to make room.")
+  expect warnings(tab).has(not_saved) and tab.stored_keys(:local) == []
+  tab.click("Peel off: I could lift you with the tip of my trunk.")
+  expect not warnings(tab).has(not_saved)
+  tab.reload()
+  expect pasted(tab) == ["You are a very foolish animal.", "Let us settle this at the ford."]
 }
 
 // The tests from here on play several tabs against a plain model.

@@ -16,10 +16,12 @@ test "a spotless win says so, and can be started over" {
   expect tab.is_visible("Post Monday’s letters") and tab.count(css(".hole")) == 0
 }
 
-test "a win with a doubt has no medal" {
+test "a win with a doubt has a dare in place of the medal, and still offers the next telling" {
   tab = open_telling("grandmother")
   play_days(tab, almost_won + [["over with tomorrow", "tip of my trunk"]])
   expect tab.is_visible("The great tug of war") and tab.count(css(".medal")) == 0
+  expect tab.is_visible("Can you do it without raising any suspicion?")
+  expect tab.texts(css(".finale a.primary")) == ["Next: Your Place or Mine"]
 }
 
 test "one kind word at the end makes them friends, and can be taken back" {

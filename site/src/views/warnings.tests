@@ -1,5 +1,5 @@
 import test_tabs { BoundingBox, BrowserTab, css, role, wait }
-import ../driving { almost_won, cut, open_save, open_telling, play_days }
+import ../driving { almost_won, cut, not_saved, open_save, open_telling, play_days }
 
 with test_tabs
 
@@ -20,7 +20,7 @@ test "with storage full, the warning can be read, and Post, Take back and Redo p
   tab.click("Take back Tuesday")
   for label in ["Redo Tuesday", "Take back Tuesday", "Post Tuesday’s letters"] {
     wait(1s)
-    expect tab.has_text(role(:alert), "Your changes couldn't be saved on this device.")
+    expect tab.has_text(role(:alert), not_saved)
     warning = tab.bounding_box(role(:alert))
     expect not warning.overlaps(tab.bounding_box(label)) and is_within(warning, width, height)
     tab.click(label)
