@@ -118,50 +118,65 @@ test "a spaced-out save with a stray comma loses none of Weaverbird's" {
   expect Salvage.of(",{json.pretty(json.encode(full_save()))}").progress == full_save()
 }
 
-// Expects every week and finding to be kept, unless its own text overlaps `start..end`.
-fn expect_rest_kept(whole: Progress, start: Int, end: Int, slip: Str) {
-  text = json.encode(whole)
-  damaged = "{text[..start]}{slip}{text[end..]}"
+// A text with `slip` in place of what stood at `start..end`.
+data Spoiled { start: Int, end: Int, text: Text }
 
-  // A slip in the name of a field leaves a save that has always been read, without that field.
-  if json.try_decode<Progress>(damaged) is not none and is_in_a_name(text, start, end) { return }
-  kept = Salvage.of(damaged).progress
+fn spoil(text: Str, start: Int, end: Int, slip: Str) -> Spoiled {
+  Spoiled { start, end, text: "{text[..start]}{slip}{text[end..]}" }
+}
+
+const slips: List<Text> = ["", "0", "1", "-", "x", ",", ":", "\"", "[", "]", "\{", "}"]
+
+// The save with this slip before each character, and then in its place.
+fn with_slip_anywhere(whole: Progress, slip: Str) -> List<Spoiled> {
+  text = json.encode(whole)
+  List
+    .filled_by(text.size, at => [spoil(text, at, at, slip), spoil(text, at, at + 1, slip)])
+    .flat_map(both => both)
+}
+
+fn cut_short_anywhere(whole: Progress) -> List<Spoiled> {
+  text = json.encode(whole)
+  List.filled_by(text.size, at => spoil(text, at, text.size, ""))
+}
+
+// Expects every week and finding to be kept, unless its own text was spoiled.
+fn expect_rest_kept(whole: Progress, spoiled: Spoiled) {
+  text = json.encode(whole)
+
+  // A slip in the name of a field leaves a save that can be read whole, without that field.
+  if json.try_decode<Progress>(spoiled.text) is not none and is_in_a_name(text, spoiled) { return }
+  kept = Salvage.of(spoiled.text).progress
   for telling, week in whole.weeks {
-    if is_clear(text, json.encode((telling, week)), start, end) {
-      expect kept.week(telling) == week
-    }
+    if is_clear(text, json.encode((telling, week)), spoiled) { expect kept.week(telling) == week }
   }
 
   for finding in whole.found {
-    if is_clear(text, json.encode(finding), start, end) { expect kept.found.has(finding) }
+    if is_clear(text, json.encode(finding), spoiled) { expect kept.found.has(finding) }
   }
 }
 
-fn is_clear(text: Str, part: Str, start: Int, end: Int) -> Bool {
+fn is_clear(text: Str, part: Str, spoiled: Spoiled) -> Bool {
   at = text.find_bytes(part) else panic("it's part of the save")
-  end <= at or at + part.size <= start
+  spoiled.end <= at or at + part.size <= spoiled.start
 }
 
-fn is_in_a_name(text: Str, start: Int, end: Int) -> Bool {
-  not is_clear(text, `"weeks"`, start, end) or not is_clear(text, `"found"`, start, end)
+fn is_in_a_name(text: Str, spoiled: Spoiled) -> Bool {
+  not is_clear(text, `"weeks"`, spoiled) or not is_clear(text, `"found"`, spoiled)
 }
 
 test "a slip at any place in a save costs only the part that it's in" {
   set_time_limit(2m)
   whole = full_save()
-  slip = each("", "0", "1", "-", "x", ",", ":", "\"", "[", "]", "\{", "}")
-  for at in 0..json.encode(whole).size {
-    expect_rest_kept(whole, at, at, slip)
-    expect_rest_kept(whole, at, at + 1, slip)
-  }
+  slip = slips[each(0..slips.size)]
+  for spoiled in with_slip_anywhere(whole, slip) { expect_rest_kept(whole, spoiled) }
 }
 
 test "a save that's cut short keeps all that came before the cut" {
   whole = full_save()
-  size = json.encode(whole).size
-  for at in 0..size {
-    expect_rest_kept(whole, at, size, "")
-    expect Salvage.of(json.encode(whole)[..at]).report() is not none
+  for spoiled in cut_short_anywhere(whole) {
+    expect_rest_kept(whole, spoiled)
+    expect Salvage.of(spoiled.text).report() is not none
   }
 }
 
@@ -172,12 +187,10 @@ fn save_in_play() -> Progress {
   save
 }
 
-// Whatever stands in place of `start..end`, what's said about Redo is true. If only what's kept was
-// touched, the week stays.
-fn expect_redo_apart(whole: Progress, start: Int, end: Int, slip: Str) {
+// Whatever was spoiled, what's said about Redo is true. If it was only what's kept, the week stays.
+fn expect_redo_apart(whole: Progress, spoiled: Spoiled) {
   text = json.encode(whole)
-  damaged = "{text[..start]}{slip}{text[end..]}"
-  salvage = Salvage.of(damaged)
+  salvage = Salvage.of(spoiled.text)
   for telling, week in whole.weeks {
     entry = json.encode((telling, week))
     at = text.find_bytes(entry) else panic("it's part of the save")
@@ -185,12 +198,12 @@ fn expect_redo_apart(whole: Progress, start: Int, end: Int, slip: Str) {
     opened = salvage.progress.week(telling)
     is_said = salvage.losses.has(:kept_days(telling))
     if is_said { expect opened == Week { ..week, kept: [] } }
-    if kept_at <= start < at + entry.size {
+    if kept_at <= spoiled.start < at + entry.size {
       expect opened.posted == week.posted and opened.draft == week.draft
       expect not salvage.losses.has(:week(telling))
 
       // A field with an unknown name is skipped without a notice.
-      is_in_name = start < kept_at + `"kept"`.size
+      is_in_name = spoiled.start < kept_at + `"kept"`.size
       expect is_said or is_in_name or not opened.kept.is_empty()
     }
   }
@@ -199,15 +212,11 @@ fn expect_redo_apart(whole: Progress, start: Int, end: Int, slip: Str) {
 test "no slip in what's kept for Redo costs its week, and no other loss passes for Redo's" {
   set_time_limit(2m)
   whole = save_in_play()
-  slip = each("", "0", "-", "x", ",", ":", "\"", "[", "]", "\{", "}")
-  for at in 0..json.encode(whole).size {
-    expect_redo_apart(whole, at, at, slip)
-    expect_redo_apart(whole, at, at + 1, slip)
-  }
+  slip = slips[each(0..slips.size)]
+  for spoiled in with_slip_anywhere(whole, slip) { expect_redo_apart(whole, spoiled) }
 }
 
 test "a save that's cut short in what's kept for Redo keeps that week" {
   whole = save_in_play()
-  size = json.encode(whole).size
-  for at in 0..size { expect_redo_apart(whole, at, size, "") }
+  for spoiled in cut_short_anywhere(whole) { expect_redo_apart(whole, spoiled) }
 }
