@@ -9,6 +9,7 @@ import ./rules/week { Week }
 import ./rules/world { Day }
 import ./tales/link
 import ./tales/moves { Moves }
+import ./tales/notice { damage_notice }
 import ./tales/progress { Progress }
 import ./tales/salvage { Salvage }
 import ./tales/tellings { Telling, handwritten, numbered }
@@ -36,7 +37,7 @@ pub var progress = @slot.value
 fn catch_up() -> Progress {
   text = Storage.get(:local, save_key)
   salvage = text.map(it => Salvage.of(it)) else Salvage {}
-  if text != @known_text and salvage.report() is some(report) { @damage = report }
+  if text != @known_text and damage_notice(salvage) is some(report) { @damage = report }
   @known_text = text
 
   // Every move leaves its time. A save with none has been cleared, damaged or put there by hand,
@@ -98,7 +99,7 @@ task open_link {
 }
 
 // What was lost from a damaged save. A move saves over the damage, and leaves this to be read.
-pub var damage = Salvage.of(try @known_text).report()
+pub var damage = damage_notice(Salvage.of(try @known_text))
 
 pub fn dismiss_damage() { @damage = none }
 

@@ -5,8 +5,9 @@ import ../rules/week { Week }
 import ./progress { Finding, Progress }
 import ./tellings { Telling, handwritten }
 
-// A loss names its telling if that much could be read.
-pub type Loss = week(Telling?) | kept_days(Telling) | finding(Telling?) | unknown
+// A loss names its telling if that much could be read. `undiscovered` is whatever a search may have
+// missed: once a text isn't JSON, there's no knowing how many parts it had.
+pub type Loss = week(Telling?) | kept_days(Telling) | finding(Telling?) | undiscovered
 
 pub data Salvage { progress: Progress = Progress {}, losses: Set<Loss> = Set() }
 
@@ -69,7 +70,7 @@ fn Salvage.search(edit self, text: Str) {
     @keep_part_around(pieces[i - 1].trim_end().trim_suffix("\{"), telling, after)
   }
 
-  @losses.add(:unknown)
+  @losses.add(:undiscovered)
 }
 
 fn Salvage.keep_part_around(edit self, before: Str, telling: Telling, after: Str) {
@@ -139,37 +140,5 @@ fn Salvage.keep_finding(edit self, named: Telling?, text: Str) {
     @progress.found.push(finding)
   } else {
     @losses.add(:finding(named))
-  }
-}
-
-// What to tell the player, if anything was lost.
-pub fn Salvage.report(self) -> Text? {
-  claim (result is none) == @losses.is_empty()
-
-  if @losses.is_empty() { return none }
-  is_all_lost = @rescued() is none
-  var report = if is_all_lost {
-    "Your save couldn’t be read, so everything starts afresh."
-  } else {
-    "Part of your save couldn’t be read."
-  }
-
-  lost = @losses.keys().filter_map(describe)
-  if not lost.is_empty() { report.add(" Lost: {lost.join("; ")}.") }
-  if @losses.has(:unknown) and not is_all_lost {
-    report.add(" Only what could be made out has been kept.")
-  }
-
-  report
-}
-
-fn describe(loss: Loss) -> Text? {
-  match loss {
-    :week(some(telling)) => "your week in “{telling.title()}”"
-    :week(none) => "at least one telling’s week"
-    :kept_days(telling) => "the days kept for Redo in “{telling.title()}”"
-    :finding(some(telling)) => "at least one ending that you had found in “{telling.title()}”"
-    :finding(none) => "at least one ending that you had found"
-    :unknown => none
   }
 }

@@ -1,4 +1,5 @@
 import ../rules/week { KeptDay }
+import ./notice { damage_notice }
 import ./samples { samples, winning_week }
 import ./tellings { numbered }
 
@@ -8,7 +9,7 @@ const tea = `{"telling":"tortoise","ending":"tea","is_spotless":false}`
 // The tellings whose weeks were kept, how many findings were, and what the player is told.
 fn outcome(text: Str) -> (List<Telling>, Int, Text?) {
   salvage = Salvage.of(text)
-  (salvage.progress.weeks.keys(), salvage.progress.found.size, salvage.report())
+  (salvage.progress.weeks.keys(), salvage.progress.found.size, damage_notice(salvage))
 }
 
 fn with_week(entry: Str) -> Text {
@@ -28,7 +29,7 @@ test "a save that could always be read has nothing to report" {
     with_week(`["crocodile",{"posted":[[999,0,0]],"draft":[1.0]}]`),
   )
 
-  expect Salvage.of(text).report() is none
+  expect damage_notice(Salvage.of(text)) is none
   expect Salvage.of(text).rescued() == json.decode<Progress>(text)
 }
 
@@ -56,7 +57,8 @@ test "a found ending that can't be read costs no other" {
 test "damage to what's kept for Redo leaves the week itself" {
   text = with_week(`["crocodile",{"posted":[[7]],"draft":[0],"kept":[{"sent":[-1]}]}]`)
   expect Salvage.of(text).progress.week(:crocodile) == Week { posted: [[7]], draft: [0] }
-  expect Salvage.of(text).report() == partly("the days kept for Redo in “Your Place or Mine”.")
+  expect damage_notice(Salvage.of(text))
+    == partly("the days kept for Redo in “Your Place or Mine”.")
 }
 
 test "a loss in one of Weaverbird's names its number, whether or not the text is still JSON" {
@@ -94,8 +96,8 @@ test "text that's no longer JSON is searched, however it's spaced" {
 test "if nothing can be read, that's what is said" {
   all_lost = "Your save couldn’t be read, so everything starts afresh."
   text = each("not a save", "", "null", "[]", "\{")
-  expect Salvage.of(text).rescued() is none and Salvage.of(text).report() == all_lost
-  expect Salvage.of(`{"weeks":[["crocodile",{"posted":[[-1]]}]]}`).report()
+  expect Salvage.of(text).rescued() is none and damage_notice(Salvage.of(text)) == all_lost
+  expect damage_notice(Salvage.of(`{"weeks":[["crocodile",{"posted":[[-1]]}]]}`))
     == "{all_lost} Lost: your week in “Your Place or Mine”."
 }
 
@@ -111,7 +113,8 @@ test "damage to the times of the moves costs no week or ending, and none is said
   var timed = full_save()
   for telling in samples { timed.set_time(telling, Moment.epoch()) }
   salvage = Salvage.of(json.encode(timed).replace("1970", each("x", "\"", "}")))
-  expect salvage.progress == full_save() and salvage.losses.keys().all(loss => loss == :unknown)
+  expect salvage.progress == full_save()
+    and salvage.losses.keys().all(loss => loss == :undiscovered)
 }
 
 test "a spaced-out save with a stray comma loses none of Weaverbird's" {
@@ -176,7 +179,7 @@ test "a save that's cut short keeps all that came before the cut" {
   whole = full_save()
   for spoiled in cut_short_anywhere(whole) {
     expect_rest_kept(whole, spoiled)
-    expect Salvage.of(spoiled.text).report() is not none
+    expect damage_notice(Salvage.of(spoiled.text)) is not none
   }
 }
 
