@@ -1,0 +1,99 @@
+// Picks the weeks and the found endings out of a damaged save, each as a text to be read by itself.
+import json { Node }
+import ./tellings { Telling, handwritten }
+
+// A part has its telling if the name could be read.
+pub type Part = week(Telling?, Text) | finding(Telling?, Text)
+
+// The parts of a save that's still JSON.
+pub fn listed_in(save: Node) -> List<Part> {
+  weeks = items_of(save.at("weeks")).map(it => Part.week(telling_in(it.item(0)), it.item(1).json()))
+  found =
+    items_of(save.at("found")).map(it => Part.finding(telling_in(it.at("telling")), it.json()))
+  weeks + found
+}
+
+// Anything else that stands in a list's place is tried as its one item.
+fn items_of(list: Node) -> List<Node> {
+  if list.as_list() is some(items) { return items.list() }
+  if list.has_value() { [list] } else { [] }
+}
+
+fn telling_in(name: Node) -> Telling? { json.try_decode<Telling>(name.json()) }
+
+// One stray comma stops a whole text from being JSON. These names are then the only landmarks: each
+// part has one, and has ended by the next.
+const names: List<Text> = handwritten.map(telling => Text(telling.name())) + ["weaverbird"]
+
+// The parts of a save that isn't JSON, or as many as still have their names.
+pub fn search(save: Str) -> List<Part> {
+  var parts = List<Part>()
+  for name in names {
+    pieces = save.split_text("\"{name}\"")
+    for i in 1..pieces.size {
+      parts.push(part_named(pieces[i - 1], name, pieces[i]) else continue)
+    }
+  }
+
+  parts
+}
+
+// The name of one of Weaverbird's goes on to its number, as in `{"weaverbird":"008-008"}`.
+fn part_named(before: Str, name: Str, after: Str) -> Part? {
+  if handwritten.first_where(it => it.name() == name) is some(telling) {
+    return part_around(before, telling, after)
+  }
+
+  (serial, some(rest)) = after.cut('}') else return none
+  telling = try json.try_decode<Telling>("\{\"{name}\"{serial}}")
+  part_around(before.trim_end().trim_suffix("\{"), telling, rest)
+}
+
+// A finding is written as `{"telling":"crocodile",…}`, and a week as `["crocodile",{…}]`.
+fn part_around(before: Str, telling: Telling, after: Str) -> Part {
+  if before.trim_end().ends_with(":") {
+    fields = before.cut_last('{').1 else ""
+    :finding(telling, first_object("\{{fields}{json.encode(telling)}{after}"))
+  } else {
+    :week(telling, first_object(after.trim_start().trim_prefix(",")))
+  }
+}
+
+// The text as far as the brace that closes its first, or all of it if none does.
+fn first_object(text: Str) -> Str {
+  var depth = 0
+  for i, byte in text.bytes {
+    if byte == '{' { depth += 1 }
+    if byte == '}' {
+      depth -= 1
+      if depth == 0 { return text.first_bytes(i + 1) }
+    }
+  }
+
+  text
+}
+
+// The list in one field of a week, whatever has happened to the rest of that week.
+pub fn list_in(week: Str, field: Str) -> Str? {
+  // With a brace astray, a week runs on into the next telling's, whose lists aren't its own.
+  after_field = try before_any_name(week).cut_text("\"{field}\"").1
+
+  // The colon may be what's missing.
+  value = after_field.trim_start().trim_prefix(":")
+
+  // Brackets can't be trusted, so the value ends at the next field's quote, or the week's brace.
+  own = value.cut('"').0.cut('}').0
+
+  // It's read to its last bracket, so that a stray one inside can't pass it off as a shorter list.
+  list = own.first_bytes((try own.find_last(']')) + 1)
+
+  // But a bracket straight after a comma is a stray in front of the next field.
+  list.trim_suffix(",]")
+}
+
+// A name that has lost its quotes or its number still shows where another part begins.
+fn before_any_name(text: Str) -> Str {
+  var before = text
+  for name in names { before = before.cut_text(name).0 }
+  before
+}
