@@ -73,10 +73,17 @@ fn first_object(text: Str) -> Str {
   text
 }
 
-// The list in one field of a week, whatever has happened to the rest of that week.
-pub fn list_in(week: Str, field: Str) -> Str? {
-  // With a brace astray, a week runs on into the next telling's, whose lists aren't its own.
-  after_field = try before_any_name(week).cut_text("\"{field}\"").1
+// A week's posted days and its draft, whatever has happened to the rest of it.
+pub fn played_lists_in(week: Str) -> (Str, Str)? {
+  // With a brace astray, a week runs on into the next telling's, whose lists aren't its own. Even a
+  // name that has lost its quotes or its number shows where that begins.
+  var own = week
+  for name in names { own = own.cut_text(name).0 }
+  (try list_in(own, "posted"), try list_in(own, "draft"))
+}
+
+fn list_in(week: Str, field: Str) -> Str? {
+  after_field = try week.cut_text("\"{field}\"").1
 
   // The colon may be what's missing.
   value = after_field.trim_start().trim_prefix(":")
@@ -89,11 +96,4 @@ pub fn list_in(week: Str, field: Str) -> Str? {
 
   // But a bracket straight after a comma is a stray in front of the next field.
   list.trim_suffix(",]")
-}
-
-// A name that has lost its quotes or its number still shows where another part begins.
-fn before_any_name(text: Str) -> Str {
-  var before = text
-  for name in names { before = before.cut_text(name).0 }
-  before
 }

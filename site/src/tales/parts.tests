@@ -18,5 +18,6 @@ test "a damaged list isn't passed off as a shorter one" {
 
 test "a week that runs on doesn't take the next telling's list, even if that name is damaged" {
   next = each(`"tortoise"`, `tortoise"`, `{"weaverbird":"008-008"}`, `{"weaverbird":"008-009"}`)
-  expect list_in(`{"posted":[[0]]],[` + next + `,{"draft":[5]}`, "draft") is none
+  week = `{"posted":[[0]]],[` + next + `,{"draft":[5]}`
+  expect list_in(week, "draft") == "[5]" and played_lists_in(week) is none
 }

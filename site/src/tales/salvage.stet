@@ -69,9 +69,10 @@ data Played is Json { posted: List<List<ClippingId>> = [], draft: List<ClippingI
 
 fn played_in(week: Str) -> Played? {
   if json.try_decode<Played>(week) is some(played) { return played }
+  (posted, draft) = try parts.played_lists_in(week)
   Played {
-    posted: try json.try_decode<List<List<ClippingId>>>(try parts.list_in(week, "posted")),
-    draft: try json.try_decode<List<ClippingId>>(try parts.list_in(week, "draft")),
+    posted: try json.try_decode<List<List<ClippingId>>>(posted),
+    draft: try json.try_decode<List<ClippingId>>(draft),
   }
 }
 
