@@ -1,11 +1,11 @@
 // The first screen: what the game is, the tellings, and the endings found so far.
 import icons { Icon }
 import ../art/tableau { Frontispiece }
-import ../play
 import ../rules/ending { Ending }
 import ../rules/mailbag { Clipping }
 import ../rules/sentence { Heading, Sentence }
 import ../rules/world
+import ../save
 import ../tales/progress { Result }
 import ../tales/tellings { Telling, handwritten, numbered }
 import ../tales/weaverbird/numbers { level_of }
@@ -68,7 +68,7 @@ table stamp(result: Result) -> Str {
 
 view Envelope(telling: Telling, caption: Str) {
   tale = telling.tale()
-  best = play.progress.best(telling)
+  best = save.progress.best(telling)
 
   <li>
     <a href={telling.address()}>
@@ -84,13 +84,13 @@ view Envelope(telling: Telling, caption: Str) {
 }
 
 view Endings() {
-  found = Ending.all.count(ending => play.progress.has_found(ending))
+  found = Ending.all.count(ending => save.progress.has_found(ending))
 
   <section class="endings">
     <h2>"Endings found: {found} of {Ending.all.size}"</h2>
     <ul>
       for ending in Ending.all key ending {
-        if play.progress.has_found(ending) {
+        if save.progress.has_found(ending) {
           <li class="found">{ending.title}</li>
         } else {
           <li aria-label="Not found yet">"?"</li>

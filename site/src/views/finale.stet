@@ -4,6 +4,7 @@ import ../art/tableau { Tableau }
 import ../play
 import ../rules/ending { Ending }
 import ../rules/world { day_name }
+import ../save
 import ../tales/epilogue
 import ../today
 import ./share { ShareDialog }
@@ -28,7 +29,7 @@ pub view Finale(ending: Ending) {
         <p class="dare">"Can you do it without raising any suspicion?"</p>
       }
       <footer>
-        if is_won and play.progress.next_after(play.telling, today.number) is some(next) {
+        if is_won and save.progress.next_after(play.telling, today.number) is some(next) {
           <a class="button primary" href={next.address()}>"Next: {next.title()}"</a>
         }
         <button class.primary={not is_won} on.click={play.take_back()}>

@@ -1,11 +1,11 @@
 // The part of the cover for Weaverbird's other tellings: a way to any number, and how they stand.
 import router
-import ../play
+import ../save
 import ../tales/tellings { numbered }
 import ../tales/weaverbird/numbers { Number, last_number, parse_number, range_notice }
 
 pub view Nest() {
-  live tally = play.progress.tally()
+  live tally = save.progress.tally()
 
   <section class="nest">
     <div>

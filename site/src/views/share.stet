@@ -4,6 +4,7 @@ import icons { Icon }
 import router
 import widgets/dialog
 import ../play
+import ../save
 import ../tales/link
 
 // A test can't make the browser's own clipboard refuse, so it's reached through this.
@@ -21,7 +22,7 @@ pub BrowserCopier is Copier {
 
 pub view ShareDialog(on.close) {
   var site = window.origin
-  live code = link.code_for(play.telling, play.progress.week(play.telling))
+  live code = link.code_for(play.telling, save.progress.week(play.telling))
   live address = "{@site}{router.url.cut('?').0}{play.telling.address()}&week={@code}"
 
   // Another tab can change the week, and what was copied is then no longer the link that's shown.

@@ -2,6 +2,7 @@
 // covers anything.
 import router
 import ../play
+import ../save
 import ../tales/weaverbird/numbers { range_notice }
 
 pub view Warnings() {
@@ -12,13 +13,13 @@ pub view Warnings() {
     if play.has_bad_link {
       <Warning text="The link’s week couldn’t be read." on.dismiss={play.forget_link()}/>
     }
-    if play.damage is some(report) {
-      <Warning text={report} on.dismiss={play.dismiss_damage()}/>
+    if save.damage is some(report) {
+      <Warning text={report} on.dismiss={save.dismiss_damage()}/>
     }
-    if play.warns_of_failure {
+    if save.warns_of_failure {
       <Warning
         text="Your changes couldn't be saved on this device."
-        on.dismiss={play.dismiss_failure()}
+        on.dismiss={save.dismiss_failure()}
       />
     }
   </div>
