@@ -1,6 +1,9 @@
 import widgets/dialog
 import widgets/toasts
+import ./address
+import ./night
 import ./play
+import ./questions
 import ./views/cover { Cover }
 import ./views/desk { Desk }
 import ./views/finale { Finale }
@@ -10,27 +13,29 @@ import ./views/share { BrowserCopier, Copier }
 with Copier = BrowserCopier {}
 
 // On any screen, a week is thrown away only once the player has said yes about that very telling.
-claim before play.throw_away(telling, _) { play.may_throw_away(telling, _) returned true }
+claim before questions.replace_week(telling, _) {
+  questions.may_replace_week(telling, _) returned true
+}
 
 view Page() {
   // Each day's new letters are at the top of the page.
   task show_top {
-    restart on play.chosen, play.game.today
+    restart on address.chosen, play.game.today
 
     Window.scroll_to("top")
   }
 
   <div id="top" class="light">
-    if play.chosen is none {
+    if address.chosen is none {
       <Cover/>
-    } else if play.game.ending() is some(ending) and play.reading is none {
+    } else if play.game.ending() is some(ending) and night.being_read is none {
       // The ending waits until the last letters have been read.
       <Finale ending={ending}/>
     } else {
-      <Desk key={play.telling}/>
+      <Desk key={address.telling}/>
     }
-    if play.reading is some(night) {
-      <Reading game={play.game} night={night} on.close={play.stop_reading()}/>
+    if night.being_read is some(day) {
+      <Reading game={play.game} night={day} on.close={night.stop_reading()}/>
     }
     <dialog.ConfirmDialog/>
     <toasts.ToastList/>

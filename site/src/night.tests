@@ -22,6 +22,18 @@ test "a reading stays open while another tab plays on, until its day is taken ba
   expect watching.count(css(".night")) == 0 and watching.is_visible("Post Tuesday’s letters")
 }
 
+test "a reading closes in a hidden tab too, though its day is redone before that tab is shown" {
+  watching = open_telling("grandmother")
+  watching.click("Post Monday’s letters")
+  expect watching.count(css(".night")) == 1
+  watching.hide()
+  other = open_telling("grandmother")
+  other.click("Take back Monday")
+  other.click("Redo Monday")
+  watching.show()
+  expect watching.count(css(".night")) == 0
+}
+
 test "a reading in one number is closed from another tab only by a move in that number" {
   watching = open_telling(weaverbird(8))
   watching.click("Post Monday’s letters")

@@ -1,7 +1,8 @@
 // Which of Weaverbird's tellings is today's, by the player's own calendar.
 import locale
 import time
-import ./play
+import ./address
+import ./night
 import ./tales/weaverbird/numbers { Number, number_on }
 
 pub var number = read_calendar()
@@ -15,7 +16,7 @@ fn read_calendar() -> Number {
 // Midnight is on the minute in every zone. A timer can be late after the device has slept, so this
 // also looks whenever the screen changes.
 task follow_calendar {
-  restart on play.chosen, play.reading
+  restart on address.chosen, night.being_read
 
   loop {
     @number = read_calendar()

@@ -4,6 +4,7 @@
 import icons { Icon }
 import widgets/tabs
 import ../art/panorama { Panorama }
+import ../night
 import ../play
 import ../rules/mailbag { clippings_per_letter }
 import ../rules/world { Giant, day_name }
@@ -70,10 +71,15 @@ view PostBar() {
           " {day_name(today)}"
         </button>
       }
-      <button class="primary" on.click={play.post()}>
+      <button class="primary" on.click={post_and_read()}>
         <Icon name={icons.send}/>
         "Post {day_name(today)}’s letters"
       </button>
     </div>
   </footer>
+}
+
+fn post_and_read() {
+  play.post()
+  night.start_reading(play.game.today - 1)
 }

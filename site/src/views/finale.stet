@@ -1,7 +1,9 @@
 // The screen that replaces the desk when the story is over.
 import icons { Icon }
+import ../address
 import ../art/tableau { Tableau }
 import ../play
+import ../questions
 import ../rules/ending { Ending }
 import ../rules/world { day_name }
 import ../save
@@ -29,7 +31,7 @@ pub view Finale(ending: Ending) {
         <p class="dare">"Can you do it without raising any suspicion?"</p>
       }
       <footer>
-        if is_won and save.progress.next_after(play.telling, today.number) is some(next) {
+        if is_won and save.progress.next_after(address.telling, today.number) is some(next) {
           <a class="button primary" href={next.address()}>"Next: {next.title()}"</a>
         }
         <button class.primary={not is_won} on.click={play.take_back()}>
@@ -37,7 +39,7 @@ pub view Finale(ending: Ending) {
           "Take back {day_name(play.game.today - 1)}"
         </button>
         <button on.click={@is_sharing = true}><Icon name={icons.share_2}/>"Share"</button>
-        <button on.click={play.start_over()}>"Start over"</button>
+        <button on.click={questions.start_over()}>"Start over"</button>
         <a class="button" href="?">"All tellings"</a>
       </footer>
     </article>

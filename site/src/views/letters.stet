@@ -1,5 +1,6 @@
 // The pile of letters from one giant, newest first, from which sentences are cut.
 import icons { Icon }
+import ../night
 import ../play
 import ../rules/mailbag { ClippingId }
 import ../rules/world { Day, Giant, day_name }
@@ -73,6 +74,6 @@ fn press(id: ClippingId) {
   match use_of(id) {
     :uncut => play.snip(id)
     :pasted => play.put_back(id)
-    :sent(date) => play.start_reading(date)
+    :sent(date) => night.start_reading(date)
   }
 }

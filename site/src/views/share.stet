@@ -1,11 +1,8 @@
 // The link to the week that's on the desk, to select or to copy.
 import browser
 import icons { Icon }
-import router
 import widgets/dialog
-import ../play
-import ../save
-import ../tales/link
+import ../links
 
 // A test can't make the browser's own clipboard refuse, so it's reached through this.
 pub port Copier {
@@ -22,14 +19,13 @@ pub BrowserCopier is Copier {
 
 pub view ShareDialog(on.close) {
   var site = window.origin
-  live code = link.code_for(play.telling, save.progress.week(play.telling))
-  live address = "{@site}{router.url.cut('?').0}{play.telling.address()}&week={@code}"
+  live link = links.link_to_desk(@site)
 
   // Another tab can change the week, and what was copied is then no longer the link that's shown.
   var copied: (Text, Bool)? = none
 
   fn copy_link() {
-    shown = @address
+    shown = @link
     has_worked = (await Copier.write(shown)) is :copied
     @copied = (shown, has_worked)
   }
@@ -39,9 +35,9 @@ pub view ShareDialog(on.close) {
     <p>
       "Whoever opens this link gets your letters just as they stand, and can play on from there."
     </p>
-    <textarea readonly aria-label="Link to this week" value={@address}></textarea>
+    <textarea readonly aria-label="Link to this week" value={@link}></textarea>
     <p role="status">
-      if @copied is some((text, has_worked)) and text == @address {
+      if @copied is some((text, has_worked)) and text == @link {
         if has_worked {
           "Copied the link."
         } else {

@@ -1,6 +1,8 @@
 // The bar above the desk, with the tale's goal and the ways to get help.
 import icons { Icon }
+import ../address
 import ../play
+import ../questions
 import ../rules/world { day_name }
 import ../tales/weaverbird/numbers { level_of }
 import ./help { HintsDialog, RulesDialog }
@@ -18,7 +20,7 @@ pub view Toolbar() {
     </a>
     <h1>{tale.title}</h1>
     <p class="goal">
-      if play.telling is :weaverbird(serial) {
+      if address.telling is :weaverbird(serial) {
         <b class="level">{level_of(serial.number).title}</b> " "
       }
       "Bring both giants, fit to pull, to the same rope at the same hour, by {day_name(tale.almanac.last_day)}."
@@ -32,7 +34,7 @@ pub view Toolbar() {
     <button class="on-desk" aria-label="Share" on.click={@open = :share}>
       <Icon name={icons.share_2}/><span>"Share"</span>
     </button>
-    <button class="on-desk" aria-label="Start over" on.click={play.start_over()}>
+    <button class="on-desk" aria-label="Start over" on.click={questions.start_over()}>
       <Icon name={icons.rotate_ccw}/><span>"Start over"</span>
     </button>
   </header>

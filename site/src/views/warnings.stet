@@ -1,17 +1,18 @@
 // What has gone wrong with the save or the address. Each screen makes room for this, so it never
 // covers anything.
 import router
-import ../play
+import ../address
+import ../links
 import ../save
 import ../tales/weaverbird/numbers { range_notice }
 
 pub view Warnings() {
   <div class="warnings">
-    if play.has_bad_number {
+    if address.has_bad_number {
       <Warning text={range_notice} on.dismiss={router.replace("?")}/>
     }
-    if play.has_bad_link {
-      <Warning text="The link’s week couldn’t be read." on.dismiss={play.forget_link()}/>
+    if links.has_bad_link {
+      <Warning text="The link’s week couldn’t be read." on.dismiss={links.forget_link()}/>
     }
     if save.damage is some(report) {
       <Warning text={report} on.dismiss={save.dismiss_damage()}/>
