@@ -120,18 +120,18 @@ test "a cut that's refused isn't a move, so it doesn't save the earlier ones" {
 // The tests from here on play several tabs against a plain model.
 
 // No letters are sent, so a week is just its count of posted days. `turn` is when it last moved.
-data Standing { days: Int = 0, turn: Int = 0 }
+data Stage { days: Int = 0, turn: Int = 0 }
 
 // What has been saved, or what one tab has done.
-data Record { weeks: Map<Telling, Standing> = Map(), ended: Set<Telling> = Set() }
+data Record { weeks: Map<Telling, Stage> = Map(), ended: Set<Telling> = Set() }
 
-fn Record.standing(self, telling: Telling) -> Standing { @weeks.get(telling) else Standing {} }
+fn Record.stage(self, telling: Telling) -> Stage { @weeks.get(telling) else Stage {} }
 
 // Each telling's later week, and every ending.
 fn Record.joined(self, other: Record) -> Record {
   var both = copy self
-  for telling, standing in other.weeks {
-    if standing.turn > both.standing(telling).turn { both.weeks[telling] = standing }
+  for telling, stage in other.weeks {
+    if stage.turn > both.stage(telling).turn { both.weeks[telling] = stage }
   }
 
   for telling in other.ended { both.ended.add(telling) }
@@ -151,7 +151,7 @@ fn go_to(tab: BrowserTab, telling: Telling) {
 fn expect_saved(tab: BrowserTab, wanted: Record) {
   stored = driving.saved(tab)
   for (telling, _) in in_play {
-    expect stored.week(telling).posted.size == wanted.standing(telling).days
+    expect stored.week(telling).posted.size == wanted.stage(telling).days
     expect stored.found.any(finding => finding.telling == telling) == wanted.ended.has(telling)
   }
 }
@@ -168,7 +168,7 @@ test "with room, a move saves all that its tab has done, and undoes nothing late
     tab = tabs[mover]
     (telling, last) = in_play[dice.below(in_play.size)]
     go_to(tab, telling)
-    var days = saved.joined(done[mover]).standing(telling).days
+    var days = saved.joined(done[mover]).stage(telling).days
     if days == last or (days > 0 and dice.below(5) == 0) {
       tab.click("Take back {["Monday", "Tuesday", "Wednesday", "Thursday", "Friday"][days - 1]}")
       days -= 1
@@ -177,7 +177,7 @@ test "with room, a move saves all that its tab has done, and undoes nothing late
       days += 1
     }
 
-    done[mover].weeks[telling] = Standing { days, turn }
+    done[mover].weeks[telling] = Stage { days, turn }
     if days == last { done[mover].ended.add(telling) }
     if not is_full { saved = saved.joined(done[mover]) }
     expect_saved(tab, saved)
@@ -229,7 +229,7 @@ test "tabs that each save before hearing of the others lose no week and no endin
   for i, (telling, last) in in_play {
     tabs[i].store(:local, save_key, json.encode(start))
     days = carry_out(tabs[i], deeds[i], telling)
-    wanted.weeks[telling] = Standing { days }
+    wanted.weeks[telling] = Stage { days }
     if days == last { wanted.ended.add(telling) }
   }
 

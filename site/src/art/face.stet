@@ -1,12 +1,12 @@
 // The expressions that both giants share.
-import ../rules/reader { Reader }
+import ../rules/reader { Reader, full_temper }
 
 pub type Mood = calm | cross | fond | doubtful
 
-pub fn mood_of(giant: Reader) -> Mood {
-  if giant.temper >= reader.full_temper - 1 { return :cross }
-  if giant.temper <= 1 - reader.full_temper { return :fond }
-  if giant.suspicion() > 0 { :doubtful } else { :calm }
+pub fn mood_of(reader: Reader) -> Mood {
+  if reader.temper >= full_temper - 1 { return :cross }
+  if reader.temper <= 1 - full_temper { return :fond }
+  if reader.suspicion() > 0 { :doubtful } else { :calm }
 }
 
 // An eye that looks to the right. `lid` is the color of the skin round it.

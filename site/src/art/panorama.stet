@@ -28,8 +28,8 @@ pub view Panorama(game: Game) {
     <g transform="translate(632 -6) scale(0.9)"><Anthill/></g>
     <g transform="translate(975 0)"><Ford/></g>
     <g transform="translate(1230 0) scale(0.85)"><Wallow/></g>
-    <g transform="translate(290 10) scale(0.72)"><Standing giant={game.elephant}/></g>
-    <g transform="translate(1220 6) scale(-0.76 0.76)"><Standing giant={game.hippo}/></g>
+    <g transform="translate(290 10) scale(0.72)"><GiantOnBank reader={game.elephant}/></g>
+    <g transform="translate(1220 6) scale(-0.76 0.76)"><GiantOnBank reader={game.hippo}/></g>
     <g transform="translate(712 12) scale(0.85)">
       <Hare has_scissors is_worried={not game.is_spotless()}/>
     </g>
@@ -38,10 +38,10 @@ pub view Panorama(game: Game) {
   </svg>
 }
 
-view Standing(giant: Reader) {
-  <Figure giant={giant.giant} mood={mood_of(giant)}/>
-  if giant.is_cross() { <Steam x={222} y={-178}/> <Steam x={254} y={-204}/> }
-  if giant.is_fond() { <Heart x={205} y={-178}/> <Heart x={238} y={-204}/> }
+view GiantOnBank(reader: Reader) {
+  <Figure giant={reader.giant} mood={mood_of(reader)}/>
+  if reader.is_cross() { <Steam x={222} y={-178}/> <Steam x={254} y={-204}/> }
+  if reader.is_fond() { <Heart x={205} y={-178}/> <Heart x={238} y={-204}/> }
 }
 
 // Each place has a rope, and flies the flag of any giant who has agreed to come there.

@@ -89,8 +89,8 @@ pub fn Game.ending(self) -> Ending? {
   ending.judge(@elephant, @hippo, @today, @tale.patience)
 }
 
-spec fn sets_out(giant: Reader, day: Day) -> Bool {
-  giant.plan.day == day and giant.plan.hour is not none and giant.plan.rope is not none
+spec fn sets_out(reader: Reader, day: Day) -> Bool {
+  reader.plan.day == day and reader.plan.hour is not none and reader.plan.rope is not none
 }
 
 pub fn Game.is_spotless(self) -> Bool {

@@ -30,20 +30,20 @@ spec fn was_told(giant: Giant, deliveries: [Delivery], fact: Fact) -> Bool {
   any delivery in deliveries { delivery.paste.to == giant and tells(delivery, fact) }
 }
 
-spec fn believes(giant: Reader, fact: Fact) -> Bool {
-  giant.knows.answer(fact.topic) == some(fact.is_so)
+spec fn believes(reader: Reader, fact: Fact) -> Bool {
+  reader.knows.answer(fact.topic) == some(fact.is_so)
 }
 
 // A giant knows what it knew at first, and has a view on all that Hare has told it. It knows
 // nothing else, such as what Hare told the other giant.
-pub spec fn knows_its_letters(giant: Reader, tale: Tale, deliveries: [Delivery]) -> Bool {
+pub spec fn knows_its_letters(reader: Reader, tale: Tale, deliveries: [Delivery]) -> Bool {
   every fact: Fact {
-    if knew_all_along(giant.giant, tale, fact) {
-      believes(giant, fact)
-    } else if was_told(giant.giant, deliveries, fact) {
-      believes(giant, fact) or believes(giant, opposite(fact))
+    if knew_all_along(reader.giant, tale, fact) {
+      believes(reader, fact)
+    } else if was_told(reader.giant, deliveries, fact) {
+      believes(reader, fact) or believes(reader, opposite(fact))
     } else {
-      not believes(giant, fact)
+      not believes(reader, fact)
     }
   }
 }
@@ -51,18 +51,18 @@ pub spec fn knows_its_letters(giant: Reader, tale: Tale, deliveries: [Delivery])
 // A doubted sentence states the opposite of something that its reader knew all along, or was told
 // in an earlier sentence. Any other sentence agrees with what it knew all along, and is believed,
 // as far as it agrees with itself.
-pub spec fn doubts_fairly(giant: Reader, tale: Tale, deliveries: [Delivery]) -> Bool {
+pub spec fn doubts_fairly(reader: Reader, tale: Tale, deliveries: [Delivery]) -> Bool {
   every i, delivery in deliveries {
-    if delivery.paste.to == giant.giant {
+    if delivery.paste.to == reader.giant {
       match delivery.reaction.doubt {
         some(doubt) => tells(delivery, doubt)
-          and believes(giant, opposite(doubt))
-          and (knew_all_along(giant.giant, tale, opposite(doubt))
-            or was_told(giant.giant, deliveries[..i], opposite(doubt)))
+          and believes(reader, opposite(doubt))
+          and (knew_all_along(reader.giant, tale, opposite(doubt))
+            or was_told(reader.giant, deliveries[..i], opposite(doubt)))
         none => every fact: Fact {
           if tells(delivery, fact) {
-            not knew_all_along(giant.giant, tale, opposite(fact))
-              and (believes(giant, fact) or tells(delivery, opposite(fact)))
+            not knew_all_along(reader.giant, tale, opposite(fact))
+              and (believes(reader, fact) or tells(delivery, opposite(fact)))
           }
         }
       }
@@ -77,9 +77,9 @@ spec fn was_offered(giant: Giant, deliveries: [Delivery], term: Term) -> Bool {
 }
 
 // A giant plans on nothing that wasn't proposed in one of its own letters.
-pub spec fn plans_by_its_letters(giant: Reader, deliveries: [Delivery]) -> Bool {
+pub spec fn plans_by_its_letters(reader: Reader, deliveries: [Delivery]) -> Bool {
   every term: Term {
-    if giant.plan.includes(term) { was_offered(giant.giant, deliveries, term) }
+    if reader.plan.includes(term) { was_offered(reader.giant, deliveries, term) }
   }
 }
 

@@ -2,7 +2,7 @@
 import ../rules/ending { Ending }
 import ../rules/game { Game }
 import ../rules/plan { Outing }
-import ../rules/reader { Reader }
+import ../rules/reader { Reader, full_temper }
 import ../rules/wording
 import ../rules/world { Day, Fact, Giant, day_name }
 
@@ -19,10 +19,10 @@ pub table story(ending: Ending) -> Str {
 pub fn reason(game: Game, ending: Ending) -> Text {
   match ending {
     :tug_of_war => meeting(game)
-    :friends => "{meeting(game)} {about_each(game, giant => short_of_cross(giant))}"
+    :friends => "{meeting(game)} {about_each(game, reader => short_of_cross(reader))}"
     :tea => "You sent both giants more kindness than they could bear."
-    :moon | :forgotten => about_each(game, giant => whereabouts(game, giant))
-    :unmasked => about_each(game, giant => last_straw(giant, game.tale.patience))
+    :moon | :forgotten => about_each(game, reader => whereabouts(game, reader))
+    :unmasked => about_each(game, reader => last_straw(reader, game.tale.patience))
   }
 }
 
@@ -39,31 +39,31 @@ fn meeting(game: Game) -> Text {
   "Both giants came to {trip(outing, game.today)}."
 }
 
-fn short_of_cross(giant: Reader) -> Text? {
-  if giant.is_cross() { return none }
-  missing = (reader.full_temper - giant.temper).with_noun("insult", "insults")
-  "{giant.giant.title} was {missing} short of pulling."
+fn short_of_cross(reader: Reader) -> Text? {
+  if reader.is_cross() { return none }
+  missing = (full_temper - reader.temper).with_noun("insult", "insults")
+  "{reader.giant.title} was {missing} short of pulling."
 }
 
-fn whereabouts(game: Game, giant: Reader) -> Text? {
-  name = giant.giant.title
-  if giant.plan.outing(game.today) is some(outing) {
+fn whereabouts(game: Game, reader: Reader) -> Text? {
+  name = reader.giant.title
+  if reader.plan.outing(game.today) is some(outing) {
     return "{name} came to {trip(outing, game.today)}."
   }
 
   var missing = List<Text>(), reasons = List<Text>()
-  if giant.plan.day is none {
-    match last_agreed_day(game, giant.giant) {
+  if reader.plan.day is none {
+    match last_agreed_day(game, reader.giant) {
       some(day) =>
         reasons.push("had forgotten about {day_name(day)}, which came before the rest was settled")
       none => missing.push("day")
     }
   }
 
-  if giant.plan.hour is none { missing.push("hour") }
-  if giant.plan.rope is none { missing.push("rope") }
+  if reader.plan.hour is none { missing.push("hour") }
+  if reader.plan.rope is none { missing.push("rope") }
   if not missing.is_empty() { reasons.push("had agreed to no {missing.join(" and no ")}") }
-  if reasons.is_empty() and giant.plan.day is some(day) {
+  if reasons.is_empty() and reader.plan.day is some(day) {
     return "{name} was not coming until {day_name(day)}."
   }
 
@@ -82,8 +82,8 @@ fn last_agreed_day(game: Game, giant: Giant) -> Day? {
   none
 }
 
-fn last_straw(giant: Reader, patience: Int) -> Text? {
-  if giant.suspicion() < patience { return none }
-  truths = giant.doubts.map(doubt => wording.of_fact(Fact { ..doubt, is_so: not doubt.is_so }))
-  "{giant.giant.title} knew perfectly well that {Set.of(truths).keys().join(", and that ")}."
+fn last_straw(reader: Reader, patience: Int) -> Text? {
+  if reader.suspicion() < patience { return none }
+  truths = reader.doubts.map(doubt => wording.of_fact(Fact { ..doubt, is_so: not doubt.is_so }))
+  "{reader.giant.title} knew perfectly well that {Set.of(truths).keys().join(", and that ")}."
 }

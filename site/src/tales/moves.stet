@@ -4,10 +4,11 @@ import ../rules/week { Week }
 import ./progress { Finding, Progress }
 import ./tellings { Telling }
 
-// The tab's latest move in a telling. `replaced` has the saved weeks that it has played over.
-data Move { week: Week, at: Moment, replaced: List<Week> }
+// The week that a tab's latest move left in a telling, and the time of that move. `replaced` has
+// the saved weeks that the tab has played over.
+data TimedWeek { week: Week, at: Moment, replaced: List<Week> }
 
-pub type Moves { latest: Map<Telling, Move>, found: List<Finding> }
+pub type Moves { latest: Map<Telling, TimedWeek>, found: List<Finding> }
 
 pub fn Moves.new() -> Moves { Moves { latest: Map(), found: [] } }
 
@@ -31,10 +32,10 @@ pub fn Moves.note(
   // It comes after the saved move, even if the clock has been put back.
   at = if saved.time_of(telling) is some(earlier) { max(now, earlier + 1ms) } else { now }
   progress.set_time(telling, at)
-  edit move = @latest.get_or_insert(telling, Move { week: Week {}, at, replaced: [] })
-  move.week = progress.week(telling)
-  move.at = at
-  if not move.replaced.has(saved.week(telling)) { move.replaced.push(saved.week(telling)) }
+  edit own = @latest.get_or_insert(telling, TimedWeek { week: Week {}, at, replaced: [] })
+  own.week = progress.week(telling)
+  own.at = at
+  if not own.replaced.has(saved.week(telling)) { own.replaced.push(saved.week(telling)) }
   add_new(edit @found, progress.found.filter(finding => finding.telling == telling))
 }
 
@@ -50,18 +51,18 @@ pub fn Moves.added_to(self, saved: Progress) -> Progress {
   }
 
   // Where it has, the later move's week is the one that's kept.
-  claim every telling, move in @latest {
+  claim every telling, own in @latest {
     result.week(telling) == match saved.time_of(telling) {
-      some(at) => if move.at > at { move.week } else { saved.week(telling) }
-      none => if move.replaced.has(saved.week(telling)) { move.week } else { saved.week(telling) }
+      some(at) => if own.at > at { own.week } else { saved.week(telling) }
+      none => if own.replaced.has(saved.week(telling)) { own.week } else { saved.week(telling) }
     }
   }
 
   var progress = copy saved
-  for telling, move in @latest {
-    if move.is_missing_from(saved, telling) {
-      progress.weeks[telling] = move.week
-      progress.set_time(telling, move.at)
+  for telling, own in @latest {
+    if own.is_missing_from(saved, telling) {
+      progress.weeks[telling] = own.week
+      progress.set_time(telling, own.at)
     }
   }
 
@@ -71,7 +72,7 @@ pub fn Moves.added_to(self, saved: Progress) -> Progress {
 
 // Damage, or an older version of the page, can leave a week with no time. That may be another tab's
 // later one, so it's kept unless this tab has played over it.
-fn Move.is_missing_from(self, saved: Progress, telling: Telling) -> Bool {
+fn TimedWeek.is_missing_from(self, saved: Progress, telling: Telling) -> Bool {
   if saved.time_of(telling) is some(at) { at < @at } else { @replaced.has(saved.week(telling)) }
 }
 

@@ -9,7 +9,7 @@ import ../play
 import ../rules/mailbag { clippings_per_letter }
 import ../rules/world { Giant, day_name }
 import ./calendar { Calendar }
-import ./letters { Letters }
+import ./letters { Pile }
 import ./plans { Plans }
 import ./reply { Reply }
 import ./standing { Standing }
@@ -40,10 +40,10 @@ pub view Desk() {
     <tabs.Panel id="replies" class="papers">
       for giant in Giant.all key giant {
         <div class="from-{giant.name}" class.aside={giant == @writing_to}>
-          <Letters author={giant}/>
+          <Pile author={giant}/>
         </div>
         <div class="for-{giant.name}" class.aside={giant != @writing_to}>
-          <Standing giant={play.game.reader(giant)} patience={play.game.tale.patience}/>
+          <Standing reader={play.game.reader(giant)} patience={play.game.tale.patience}/>
           <Reply to={giant}/>
         </div>
       }

@@ -4,9 +4,9 @@ import ../rules/reader { Reader }
 import ../rules/wording
 import ../rules/world { Animal, Fact, Topic }
 
-pub view Dossier(giant: Reader, on.close) {
-  title = "What {giant.giant.title} knows"
-  facts = giant.knows.facts().filter(fact => not is_free_time(fact, giant.giant.animal))
+pub view Dossier(reader: Reader, on.close) {
+  title = "What {reader.giant.title} knows"
+  facts = reader.knows.facts().filter(fact => not is_free_time(fact, reader.giant.animal))
 
   <dialog.Dialog class="dossier" aria-label={title} on.close={on.close()}>
     <h2 tabindex="-1" autofocus>{title}</h2>
@@ -23,7 +23,7 @@ pub view Dossier(giant: Reader, on.close) {
     </div>
     <Facts title="About the week" facts={facts.filter(is_notable_day)}/>
     <p>
-      "Apart from that, the week is dry and has no market, and any day, hour or rope suits {giant.giant.title}."
+      "Apart from that, the week is dry and has no market, and any day, hour or rope suits {reader.giant.title}."
     </p>
     <footer><button on.click={on.close()}>"Close"</button></footer>
   </dialog.Dialog>

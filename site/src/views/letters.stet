@@ -6,7 +6,7 @@ import ../rules/mailbag { ClippingId }
 import ../rules/world { Day, Giant, day_name }
 import ./clipping { Words }
 
-pub view Letters(author: Giant) {
+pub view Pile(author: Giant) {
   <section class="pile by-{author.name}" aria-label="Letters from {author.title}">
     for night in reverse world.sunday..play.game.today key night {
       <Letter author={author} night={night}/>

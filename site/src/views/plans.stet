@@ -9,14 +9,14 @@ pub view Plans(game: Game) {
       plan = game.reader(giant).plan
       <dl class="plan-of-{giant.name}">
         <dt>{giant.title}</dt>
-        <Term kind="day" agreed={plan.day.map(day => day_name(day))}/>
-        <Term kind="hour" agreed={plan.hour.map(hour => wording.of_term(:hour(hour)))}/>
-        <Term kind="rope" agreed={plan.rope.map(place => wording.of_term(:rope(place)))}/>
+        <PlanCell kind="day" agreed={plan.day.map(day => day_name(day))}/>
+        <PlanCell kind="hour" agreed={plan.hour.map(hour => wording.of_term(:hour(hour)))}/>
+        <PlanCell kind="rope" agreed={plan.rope.map(place => wording.of_term(:rope(place)))}/>
       </dl>
     }
   </div>
 }
 
-view Term(kind: Str, agreed: Text?) {
+view PlanCell(kind: Str, agreed: Text?) {
   <dd class.settled={agreed is not none}>{agreed else "no {kind}"}</dd>
 }

@@ -16,7 +16,7 @@ pub view Reading(game: Game, night: Day, on.close) {
   <dialog.AlertDialog class="night" aria-label={title} on.close={on.close()}>
     <h2 tabindex="-1" autofocus>{title}</h2>
     <div class="readers">
-      for giant in Giant.all key giant { <Reader game={game} giant={giant} night={night}/> }
+      for giant in Giant.all key giant { <ReadBy game={game} giant={giant} night={night}/> }
     </div>
     <footer>
       <button class="primary" on.click={on.close()}>"On to {day_name(game.today)}"</button>
@@ -24,7 +24,7 @@ pub view Reading(game: Game, night: Day, on.close) {
   </dialog.AlertDialog>
 }
 
-view Reader(game: Game, giant: Giant, night: Day) {
+view ReadBy(game: Game, giant: Giant, night: Day) {
   letter = game.delivered(giant, night)
 
   <section class="read-by-{giant.name}">

@@ -7,29 +7,29 @@ import ../rules/wording
 import ../rules/world { day_name }
 import ./dossier { Dossier }
 
-pub view Standing(giant: Reader, patience: Int) {
+pub view Standing(reader: Reader, patience: Int) {
   var is_dossier_open = false
-  name = giant.giant.title
+  name = reader.giant.title
 
-  <section class="standing of-{giant.giant.name}" aria-label="How things stand with {name}">
+  <section class="standing of-{reader.giant.name}" aria-label="How things stand with {name}">
     <header>
-      <div class="face"><Portrait giant={giant.giant} mood={mood_of(giant)}/></div>
+      <div class="face"><Portrait giant={reader.giant} mood={mood_of(reader)}/></div>
       <h2>{name}</h2>
       <button class="link" on.click={@is_dossier_open = true}>"What {name} knows"</button>
     </header>
     <dl class="plan">
-      <Slot label="Day" agreed={giant.plan.day.map(day => day_name(day))}/>
-      <Slot label="Hour" agreed={giant.plan.hour.map(hour => wording.of_term(:hour(hour)))}/>
-      <Slot label="Rope" agreed={giant.plan.rope.map(place => wording.of_term(:rope(place)))}/>
+      <Slot label="Day" agreed={reader.plan.day.map(day => day_name(day))}/>
+      <Slot label="Hour" agreed={reader.plan.hour.map(hour => wording.of_term(:hour(hour)))}/>
+      <Slot label="Rope" agreed={reader.plan.rope.map(place => wording.of_term(:rope(place)))}/>
     </dl>
-    <Refusals giant={giant}/>
+    <Refusals reader={reader}/>
     <dl class="gauges">
-      <Temper temper={giant.temper}/>
-      <Suspicion level={giant.suspicion()} patience={patience}/>
+      <TemperGauge temper={reader.temper}/>
+      <SuspicionGauge level={reader.suspicion()} patience={patience}/>
     </dl>
   </section>
   if @is_dossier_open {
-    <Dossier giant={giant} on.close={@is_dossier_open = false}/>
+    <Dossier reader={reader} on.close={@is_dossier_open = false}/>
   }
 }
 
@@ -37,15 +37,15 @@ view Slot(label: Str, agreed: Text?) {
   <div class.agreed={agreed is not none}><dt>{label}</dt><dd>{agreed else "not agreed"}</dd></div>
 }
 
-view Refusals(giant: Reader) {
-  refused = giant.refusals().map(term => wording.of_offer(wording.by_name(term)))
+view Refusals(reader: Reader) {
+  refused = reader.refusals().map(term => wording.of_offer(wording.by_name(term)))
 
   if not refused.is_empty() {
     <p class="refusals">"Won’t come {refused.join(" or ")}."</p>
   }
 }
 
-view Temper(temper: Int) {
+view TemperGauge(temper: Int) {
   <dt>"Temper"</dt>
   <dd class="temper">
     <span class="scale" aria-hidden="true">
@@ -63,7 +63,7 @@ view Temper(temper: Int) {
   </dd>
 }
 
-view Suspicion(level: Int, patience: Int) {
+view SuspicionGauge(level: Int, patience: Int) {
   <dt>"Suspicion"</dt>
   <dd class="suspicion">
     <span class="scale" aria-hidden="true">

@@ -57,7 +57,9 @@ fn Sheaf.is_steady_insult(self, sentence: Sentence, night: Day) -> Bool {
   @sting(sentence) > 0 and @is_always_safe(sentence, night)
 }
 
-fn would_agree(giant: Reader, term: Term, date: Day) -> Bool { giant.answer(term, date) == :agreed }
+fn would_agree(reader: Reader, term: Term, date: Day) -> Bool {
+  reader.answer(term, date) == :agreed
+}
 
 pub fn Sheaf.reach_of(self, sentence: Sentence, night: Day) -> List<Term> {
   @dates_after(night).flat_map(date => {
