@@ -1,4 +1,5 @@
 // Puts meanings into English.
+import ./plan { Plan }
 import ./sentence { Offer, Spot, Subject, When, Who }
 import ./world { Animal, Fact, Feature, Term, Topic, day_name }
 
@@ -88,11 +89,25 @@ pub fn of_fact(fact: Fact) -> Text {
   of_subject(as_subject(fact.topic, animal => :named(animal)), fact.is_so)
 }
 
+// What a giant knows to be so, when it has doubted a fact.
+pub fn of_truth(doubt: Fact) -> Text { of_fact(Fact { ..doubt, is_so: not doubt.is_so }) }
+
 pub fn of_term(term: Term) -> Text {
   match term {
     :day(day) => day_name(day)
     :hour(hour) => hour.name
     :rope(place) => place.title
+  }
+}
+
+// Each of these is none until it's agreed.
+pub data PlanWords { day: Text?, hour: Text?, rope: Text? }
+
+pub fn of_plan(plan: Plan) -> PlanWords {
+  PlanWords {
+    day: plan.day.map(day => of_term(:day(day))),
+    hour: plan.hour.map(hour => of_term(:hour(hour))),
+    rope: plan.rope.map(place => of_term(:rope(place))),
   }
 }
 

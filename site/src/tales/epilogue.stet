@@ -4,7 +4,7 @@ import ../rules/game { Game }
 import ../rules/plan { Outing }
 import ../rules/reader { Reader, full_temper }
 import ../rules/wording
-import ../rules/world { Day, Fact, Giant, day_name }
+import ../rules/world { Day, Giant, day_name }
 
 pub table story(ending: Ending) -> Str {
   :tug_of_war => "They pulled until the ground shook, on either side of a thicket, and neither gained an inch. Hare sat in the middle and did nothing at all. To this day, both giants step aside when a hare comes down the path."
@@ -84,6 +84,6 @@ fn last_agreed_day(game: Game, giant: Giant) -> Day? {
 
 fn last_straw(reader: Reader, patience: Int) -> Text? {
   if reader.suspicion() < patience { return none }
-  truths = reader.doubts.map(doubt => wording.of_fact(Fact { ..doubt, is_so: not doubt.is_so }))
+  truths = reader.doubts.map(wording.of_truth)
   "{reader.giant.title} knew perfectly well that {Set.of(truths).keys().join(", and that ")}."
 }

@@ -1,17 +1,17 @@
 // What both giants have agreed to, for a window that has room for only one of their cards.
 import ../rules/game { Game }
 import ../rules/wording
-import ../rules/world { Giant, day_name }
+import ../rules/world { Giant }
 
 pub view Plans(game: Game) {
   <div class="plans" role="group" aria-label="Both giants’ plans">
     for giant in Giant.all key giant {
-      plan = game.reader(giant).plan
+      plan = wording.of_plan(game.reader(giant).plan)
       <dl class="plan-of-{giant.name}">
         <dt>{giant.title}</dt>
-        <PlanCell kind="day" agreed={plan.day.map(day => day_name(day))}/>
-        <PlanCell kind="hour" agreed={plan.hour.map(hour => wording.of_term(:hour(hour)))}/>
-        <PlanCell kind="rope" agreed={plan.rope.map(place => wording.of_term(:rope(place)))}/>
+        <PlanCell kind="day" agreed={plan.day}/>
+        <PlanCell kind="hour" agreed={plan.hour}/>
+        <PlanCell kind="rope" agreed={plan.rope}/>
       </dl>
     }
   </div>

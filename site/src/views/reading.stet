@@ -6,7 +6,7 @@ import ../art/face { Mood }
 import ../rules/game { Delivery, Game }
 import ../rules/reader { Reaction, Verdict }
 import ../rules/wording
-import ../rules/world { Day, Fact, Giant, day_name }
+import ../rules/world { Day, Giant, day_name }
 import ./clipping { Shifts, Strip }
 
 pub view Reading(game: Game, night: Day, on.close) {
@@ -55,7 +55,7 @@ fn mood_after(letter: [Delivery]) -> Mood {
 
 view Remarks(reaction: Reaction, giant: Giant) {
   if reaction.doubt is some(doubt) {
-    truth = wording.of_fact(Fact { ..doubt, is_so: not doubt.is_so })
+    truth = wording.of_truth(doubt)
     <p class="remark doubt"><Icon name={icons.eye}/>"But {truth}! Suspicion rises."</p>
   }
   for i, verdict in reaction.verdicts key i {

@@ -4,12 +4,12 @@ import ../art/animals { Portrait }
 import ../art/face { mood_of }
 import ../rules/reader { Reader, full_temper }
 import ../rules/wording
-import ../rules/world { day_name }
 import ./dossier { Dossier }
 
 pub view Standing(reader: Reader, patience: Int) {
   var is_dossier_open = false
   name = reader.giant.title
+  plan = wording.of_plan(reader.plan)
 
   <section class="standing of-{reader.giant.name}" aria-label="How things stand with {name}">
     <header>
@@ -18,9 +18,9 @@ pub view Standing(reader: Reader, patience: Int) {
       <button class="link" on.click={@is_dossier_open = true}>"What {name} knows"</button>
     </header>
     <dl class="plan">
-      <Slot label="Day" agreed={reader.plan.day.map(day => day_name(day))}/>
-      <Slot label="Hour" agreed={reader.plan.hour.map(hour => wording.of_term(:hour(hour)))}/>
-      <Slot label="Rope" agreed={reader.plan.rope.map(place => wording.of_term(:rope(place)))}/>
+      <Slot label="Day" agreed={plan.day}/>
+      <Slot label="Hour" agreed={plan.hour}/>
+      <Slot label="Rope" agreed={plan.rope}/>
     </dl>
     <Refusals reader={reader}/>
     <dl class="gauges">
