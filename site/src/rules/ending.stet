@@ -14,21 +14,8 @@ pub table Ending | title: Str {
 
 pub Ending is Json
 
-// Decides each morning whether the story is over.
+// Decides each morning whether the story is over. `Game.ending` claims when each ending comes.
 pub fn judge(elephant: Reader, hippo: Reader, today: Day, patience: Int) -> Ending? {
-  spec is_secret = elephant.suspicion() < patience and hippo.suspicion() < patience
-  spec they_meet = elephant.plan.day == today
-    and hippo.plan.day == today
-    and elephant.plan.hour is not none
-    and elephant.plan.hour == hippo.plan.hour
-    and elephant.plan.rope is not none
-    and elephant.plan.rope == hippo.plan.rope
-  spec both_cross = elephant.temper == reader.full_temper and hippo.temper == reader.full_temper
-  claim (result == some(:unmasked)) == not is_secret
-  claim (result == some(:tug_of_war)) == (is_secret and they_meet and both_cross)
-  claim (result == some(:friends)) == (is_secret and they_meet and not both_cross)
-  claim if today >= elephant.last_day { result is not none }
-
   if max(elephant.suspicion(), hippo.suspicion()) >= patience { return :unmasked }
 
   his = elephant.plan.outing(today)

@@ -97,28 +97,11 @@ pub fn Sentence.facts(self, heading: Heading) -> List<Fact> {
   // They're all that the sentence states, and nothing else.
   claim every fact: Fact { result.has(fact) == meaning.states(self, heading, fact) }
 
-  claim every statement in @says {
-    if statement is :affirms(subject) {
-      result.has(Fact { topic: heading.topic(subject), is_so: true })
-    }
-  }
-
-  claim every statement in @says {
-    if statement is :denies(subject) {
-      result.has(Fact { topic: heading.topic(subject), is_so: false })
-    }
-  }
-
   @says.filter_map(statement => statement.fact(heading))
 }
 
 pub fn Sentence.proposals(self, heading: Heading) -> List<Term> {
   claim every term: Term { result.has(term) == meaning.proposes(self, heading, term) }
-  claim every term in result {
-    any statement in @says {
-      statement is :proposes(offer) and heading.term(offer) == term
-    }
-  }
 
   @says.filter_map(statement => {
     if statement is :proposes(offer) { some(heading.term(offer)) } else { none }
