@@ -9,6 +9,7 @@ test "the heading printed on a reply is the one that its clippings are read by" 
   cut(tab, ["day after tomorrow", "round to your place"])
   expect tab.has_text(css(".to-hippo h3"), "From Hare, at the anthill")
   expect tab.texts(css(".reply .printed:not(.signature)")) == ["To Elephant", "To Hippo"]
+  expect tab.count(css(".reply .signature svg")) == 2
   expect tab.texts(css(".to-hippo .shift")) == ["the day after tomorrow Wednesday Thursday"]
   expect tab.texts(css(".to-elephant .shift"))
     == ["I Hippo Hare", "your place the anthill the baobab"]
