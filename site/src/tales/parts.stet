@@ -2,15 +2,17 @@
 import json { Node }
 import ./tellings { Telling, handwritten }
 
-// A part has its telling if the name could be read.
-pub type Part = week(Telling?, Text) | finding(Telling?, Text)
+pub type Kind = week | finding
 
-// The parts of a save that's still JSON.
-pub fn listed_in(save: Node) -> List<Part> {
-  weeks = items_of(save.at("weeks")).map(it => Part.week(telling_in(it.item(0)), it.item(1).json()))
-  found =
-    items_of(save.at("found")).map(it => Part.finding(telling_in(it.at("telling")), it.json()))
-  weeks + found
+// Gives `keep` each part of a save that's still JSON, with its telling if the name can be read.
+pub fn read_listed(save: Node, keep: fn(Kind, Telling?, Str)) {
+  for entry in items_of(save.at("weeks")) {
+    keep(:week, telling_in(entry.item(0)), entry.item(1).json())
+  }
+
+  for entry in items_of(save.at("found")) {
+    keep(:finding, telling_in(entry.at("telling")), entry.json())
+  }
 }
 
 // Anything else that stands in a list's place is tried as its one item.
@@ -25,38 +27,34 @@ fn telling_in(name: Node) -> Telling? { json.try_decode<Telling>(name.json()) }
 // part has one, and has ended by the next.
 const names: List<Text> = handwritten.map(telling => Text(telling.name())) + ["weaverbird"]
 
-// The parts of a save that isn't JSON, or as many as still have their names.
-pub fn search(save: Str) -> List<Part> {
-  var parts = List<Part>()
+// Gives `keep` each part of a save that isn't JSON, or as many as still have their names.
+pub fn search(save: Str, keep: fn(Kind, Telling?, Str)) {
   for name in names {
     pieces = save.split_text("\"{name}\"")
     for i in 1..pieces.size {
-      parts.push(part_named(pieces[i - 1], name, pieces[i]) else continue)
+      (before, telling, after) = around_name(pieces[i - 1], name, pieces[i]) else continue
+
+      // A finding is written as `{"telling":"crocodile",…}`, and a week as `["crocodile",{…}]`.
+      if before.trim_end().ends_with(":") {
+        fields = before.cut_last('{').1 else ""
+        keep(:finding, telling, first_object("\{{fields}{json.encode(telling)}{after}"))
+      } else {
+        keep(:week, telling, first_object(after.trim_start().trim_prefix(",")))
+      }
     }
   }
-
-  parts
 }
 
-// The name of one of Weaverbird's goes on to its number, as in `{"weaverbird":"008-008"}`.
-fn part_named(before: Str, name: Str, after: Str) -> Part? {
-  if handwritten.first_where(it => it.name() == name) is some(telling) {
-    return part_around(before, telling, after)
+// The telling that a name stands for, and the text on each side of it. The name of one of
+// Weaverbird's goes on to its number, as in `{"weaverbird":"008-008"}`.
+fn around_name(before: Str, name: Str, after: Str) -> (Str, Telling, Str)? {
+  if name != "weaverbird" {
+    return (before, try handwritten.first_where(it => it.name() == name), after)
   }
 
   (serial, some(rest)) = after.cut('}') else return none
-  telling = try json.try_decode<Telling>("\{\"{name}\"{serial}}")
-  part_around(before.trim_end().trim_suffix("\{"), telling, rest)
-}
-
-// A finding is written as `{"telling":"crocodile",…}`, and a week as `["crocodile",{…}]`.
-fn part_around(before: Str, telling: Telling, after: Str) -> Part {
-  if before.trim_end().ends_with(":") {
-    fields = before.cut_last('{').1 else ""
-    :finding(telling, first_object("\{{fields}{json.encode(telling)}{after}"))
-  } else {
-    :week(telling, first_object(after.trim_start().trim_prefix(",")))
-  }
+  telling = try json.try_decode<Telling>("\{\"weaverbird\"{serial}}")
+  (before.trim_end().trim_suffix("\{"), telling, rest)
 }
 
 // The text as far as the brace that closes its first, or all of it if none does.

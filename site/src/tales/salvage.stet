@@ -3,7 +3,7 @@
 import json { Json }
 import ../rules/mailbag { ClippingId }
 import ../rules/week { Week }
-import ./parts { Part }
+import ./parts { Kind }
 import ./progress { Finding, Progress }
 import ./tellings { Telling }
 
@@ -22,9 +22,9 @@ pub fn Salvage.of(text: Str) -> Salvage {
   if json.try_decode<Progress>(text) is some(progress) { return Salvage { progress } }
   var salvage = Salvage {}
   if json.parse_object(text) is some(save) {
-    salvage.keep(parts.listed_in(save.root()))
+    parts.read_listed(save.root(), (kind, named, part) => salvage.keep(kind, named, part))
   } else {
-    salvage.keep(parts.search(text))
+    parts.search(text, (kind, named, part) => salvage.keep(kind, named, part))
     salvage.losses.add(:undiscovered)
   }
 
@@ -38,12 +38,10 @@ pub fn Salvage.rescued(self) -> Progress? {
   if @progress == Progress {} and not @losses.is_empty() { none } else { @progress }
 }
 
-fn Salvage.keep(edit self, found: [Part]) {
-  for part in found {
-    match part {
-      :week(named, text) => @keep_week(named, text)
-      :finding(named, text) => @keep_finding(named, text)
-    }
+fn Salvage.keep(edit self, kind: Kind, named: Telling?, text: Str) {
+  match kind {
+    :week => @keep_week(named, text)
+    :finding => @keep_finding(named, text)
   }
 }
 
